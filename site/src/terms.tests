@@ -1,4 +1,4 @@
-pub const wanted = Terms { rent: 1500, rooms: 2, area: 700, commute: 30, pets: 1, move_in: 100 }
+import ./samples { wanted }
 
 test "a home that's exactly at every limit is admitted" {
   expect wanted.admits(wanted)

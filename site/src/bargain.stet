@@ -1,0 +1,59 @@
+import ./home { Home, matching }
+import ./terms { Terms, Wish }
+
+// An offer to loosen the wishes `from` into the wishes `to`, which brings back the `added` homes.
+pub data Bargain { from: Terms, to: Terms, added: List<Home> }
+
+// It tightens nothing, and it previews exactly the homes that accepting it would add.
+pub spec fn is_honest(bargain: Bargain, homes: [Home]) -> Bool {
+  bargain.to.admits(bargain.from)
+    and bargain.added == homes.filter(home => is_added(home, bargain.from, bargain.to))
+    and matching(homes, bargain.to).size == matching(homes, bargain.from).size + bargain.added.size
+}
+
+// Whatever it asks on a wish, one of its homes needs all of that.
+pub spec fn is_tight(bargain: Bargain) -> Bool {
+  every wish: Wish {
+    bargain.to.at(wish) == bargain.from.at(wish)
+      or any home in bargain.added { home.terms.at(wish) == bargain.to.at(wish) }
+  }
+}
+
+fn is_added(home: Home, from: Terms, to: Terms) -> Bool {
+  to.admits(home.terms) and not from.admits(home.terms)
+}
+
+// The bargain that brings back every home within the limits, and asks no more than those need.
+pub fn Bargain.within(limits: Terms, wishes: Terms, homes: [Home]) -> Bargain {
+  proved require limits.admits(wishes)
+  claim result.from == wishes and limits.admits(result.to)
+  claim is_honest(result, homes) and is_tight(result)
+
+  added = homes.filter(home => is_added(home, wishes, limits))
+  var needed = wishes
+  for at, home in added {
+    invariant limits.admits(needed) and needed.admits(wishes)
+    invariant every earlier in added[..at] { needed.admits(earlier.terms) }
+    invariant is_tight(Bargain { from: wishes, to: needed, added })
+
+    needed = needed.loosened_for(home.terms)
+  }
+
+  prove every home in homes {
+    is_added(home, wishes, needed) == is_added(home, wishes, limits)
+  }
+
+  proof counts_add_up(homes, wishes, needed)
+  Bargain { from: wishes, to: needed, added }
+}
+
+proof fn counts_add_up(homes: [Home], from: Terms, to: Terms) {
+  require to.admits(from)
+  claim matching(homes, to).size
+    == matching(homes, from).size + homes.filter(home => is_added(home, from, to)).size
+
+  if homes.size > 0 { counts_add_up(homes[..homes.size - 1], from, to) }
+}
+
+// The wishes that it loosens.
+pub fn Bargain.concessions(self) -> List<Wish> { @from.unmet_by(@to) }
