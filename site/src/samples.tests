@@ -10,3 +10,18 @@ pub fn homes_with(all_terms: [Terms]) -> List<Home> {
 }
 
 pub fn ids(homes: [Home]) -> List<Int> { homes.map(home => home.id) }
+
+// Generated homes differ from `wanted` by a few steps on each wish, so that they often tie.
+pub type Steps = i32 where -1 <= it <= 2
+pub data Nearby { rent: Steps, rooms: Steps, area: Steps, commute: Steps, pets: Steps, days: Steps }
+
+pub fn Nearby.terms(self) -> Terms {
+  Terms {
+    rent: wanted.rent + 90 * @rent,
+    rooms: wanted.rooms - @rooms,
+    area: wanted.area - 70 * @area,
+    commute: wanted.commute + 8 * @commute,
+    pets: wanted.pets - @pets,
+    move_in: wanted.move_in + 14 * @days,
+  }
+}

@@ -1,0 +1,64 @@
+// The search for the gentlest way to admit some homes. It only proposes limits: offers.stet turns
+// them into bargains, and its proofs don't rely on anything here.
+import ./terms { Terms, Wish }
+
+// What one unit of each concession is taken to be worth, in dollars a month. These only rank
+// bargains, and are a matter of taste.
+pub table dollars_per_unit(wish: Wish) -> Int {
+  :rent    => 1
+  :rooms   => 300
+  :area    => 1
+  :commute => 10
+  :pets    => 250
+  :move_in => 5
+}
+
+// Touching a wish at all has a cost, so that two real concessions beat five tiny ones.
+pub const dollars_per_wish = 30
+
+// How hard it is for a renter to go from their wishes to these limits.
+pub fn strain(wishes: Terms, limits: Terms) -> Int {
+  Wish.all.sum(wish => {
+    gap = wishes.gap(limits, wish)
+    if gap > 0 { dollars_per_wish + gap * dollars_per_unit(wish) } else { 0 }
+  })
+}
+
+// The limits with the least strain that admit `count` of the homes, and loosen none of the `held`
+// wishes. It's none if too few homes are within reach.
+pub fn gentlest_limits(wishes: Terms, homes: [Terms], held: [Wish], count: Int) -> Terms? {
+  require count >= 1
+
+  var hunt = Hunt { wishes, count }
+  hunt.settle(
+    Wish.all.filter(wish => not held.has(wish)),
+    wishes,
+    homes.filter(home => wishes.can_reach(home, held)),
+  )
+  hunt.best
+}
+
+type Hunt { wishes: Terms, count: Int, best: Terms? = none, best_strain: Int = Int.max_value() }
+
+// This is a branch and bound. It tries each useful amount for the first open wish, from the
+// strictest on, and drops the homes that can't be part of anything gentler than the best so far.
+fn Hunt.settle(edit self, open: [Wish], limits: Terms, homes: [Terms]) {
+  hopeful = homes.filter(home => strain(@wishes, limits.loosened_for(home)) < @best_strain)
+  if hopeful.size < @count { return }
+  wish = open.first() else {
+    @best = limits
+    @best_strain = strain(@wishes, limits)
+    return
+  }
+
+  nearest = hopeful.sorted_by(home => limits.gap(home, wish))
+  for taken in @count..=nearest.size {
+    var wider = limits
+    wider.set(wish, limits.loosened_for(nearest[taken - 1]).at(wish))
+    if strain(@wishes, wider) >= @best_strain { break }
+
+    // If the next home needs no more than this one, the next round covers both.
+    if nearest.get(taken) is some(next) and wider.gap(next, wish) <= 0 { continue }
+    @settle(open[1..], wider, nearest[..taken])
+  }
+}
