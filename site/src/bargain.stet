@@ -28,6 +28,7 @@ pub fn Bargain.within(limits: Terms, wishes: Terms, homes: [Home]) -> Bargain {
   proved require limits.admits(wishes)
   claim result.from == wishes and limits.admits(result.to)
   claim is_honest(result, homes) and is_tight(result)
+  claim result.added.is_empty() == not homes.any(home => is_added(home, wishes, limits))
 
   added = homes.filter(home => is_added(home, wishes, limits))
   var needed = wishes

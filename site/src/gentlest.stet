@@ -24,9 +24,36 @@ pub fn strain(wishes: Terms, limits: Terms) -> Int {
   })
 }
 
+// Up to `most` different ways to admit `count` of the homes, gentlest first. Each after the first
+// is the gentlest that spares a wish which an earlier one loosened, so they're real alternatives.
+pub fn alternatives(
+  wishes: Terms,
+  homes: [Terms],
+  locks: [Wish],
+  count: Int,
+  most: Int,
+) -> List<Terms> {
+  first = gentlest_limits(wishes, homes, locks, count) else return []
+  var found = List<Terms>()
+  var waiting: List<(Terms, List<Wish>)> = [(first, locks)]
+  while waiting.pop() is some((limits, held)) {
+    if not found.has(limits) { found.push(limits) }
+    if found.size >= most { break }
+    for spared in wishes.unmet_by(limits) {
+      more_held = held + [spared]
+      other = gentlest_limits(wishes, homes, more_held, count) else continue
+      waiting.push((other, more_held))
+    }
+
+    waiting.sort_by(way => -strain(wishes, way.0))
+  }
+
+  found
+}
+
 // The limits with the least strain that admit `count` of the homes, and loosen none of the `held`
 // wishes. It's none if too few homes are within reach.
-pub fn gentlest_limits(wishes: Terms, homes: [Terms], held: [Wish], count: Int) -> Terms? {
+fn gentlest_limits(wishes: Terms, homes: [Terms], held: [Wish], count: Int) -> Terms? {
   require count >= 1
 
   var hunt = Hunt { wishes, count }
