@@ -1,0 +1,104 @@
+// A renter's wishes and locks, and the bargains that they've accepted. Other files can only change
+// these through the methods here.
+import json { Json }
+import ./bargain { Bargain }
+import ./home { Home, matching }
+import ./offers { is_fair }
+import ./terms { Terms, Wish }
+
+// An accepted bargain, with the wishes before and after it.
+pub data Deal { from: Terms, to: Terms }
+pub Deal is Json
+
+pub type Search {
+  pub readonly wishes: Terms,
+  pub readonly locks: List<Wish>,
+  pub readonly deals: List<Deal>,
+}
+  // Going back through the deals only ever tightens the wishes.
+  claim every deal in @deals { @wishes.admits(deal.from) }
+  // allow(slow-guard): A person accepts each deal by hand, so there are few.
+  claim every later in 0..@deals.size {
+    every earlier in 0..later { @deals[later].from.admits(@deals[earlier].from) }
+  }
+
+pub Search is Json
+
+pub fn Search.new(wishes: Terms, locks: [Wish]) -> Search { Search { wishes, locks, deals: [] } }
+
+// Every wish that was locked is still locked, and is exactly as it was.
+spec fn keeps_locks(earlier: Search, later: Search) -> Bool {
+  later.locks == earlier.locks
+    and every wish in earlier.locks { later.wishes.at(wish) == earlier.wishes.at(wish) }
+}
+
+pub fn Search.toggle_lock(edit self, wish: Wish) {
+  claim @wishes == old @wishes
+  claim every other: Wish {
+    (@locks.has(other) != (old @locks).has(other)) == (other == wish)
+  }
+
+  if @locks.has(wish) { @locks.retain(other => other != wish) } else { @locks.push(wish) }
+}
+
+// Sets a wish by hand, unless it's locked. That replaces whatever the deals conceded on it, so a
+// later Undo leaves it alone.
+pub fn Search.set(edit self, wish: Wish, amount: i32) {
+  claim keeps_locks(old self, self)
+  claim @locks.has(wish) or @wishes.at(wish) == amount
+
+  if @locks.has(wish) or @wishes.at(wish) == amount { return }
+  @wishes.set(wish, amount)
+  for edit deal in @deals {
+    deal.from.set(wish, amount)
+    deal.to.set(wish, amount)
+  }
+
+  @deals.retain(deal => deal.from != deal.to)
+}
+
+// Returns false for a bargain that's out of date, because a wish has since been changed or locked.
+pub fn Search.accept(edit self, offer: Bargain) -> Bool {
+  claim keeps_locks(old self, self)
+  claim if result { @wishes == offer.to } else { identical(self, old self) }
+  claim if result {
+    @deals == old @deals + [Deal { from: old @wishes, to: offer.to }]
+  }
+
+  is_current =
+    offer.from == @wishes and offer.to.admits(@wishes) and @wishes.can_reach(offer.to, @locks)
+  if not is_current { return false }
+  @deals.push(Deal { from: @wishes, to: offer.to })
+  @wishes = offer.to
+  true
+}
+
+// Takes back the latest deal, if there is one.
+pub fn Search.undo(edit self) {
+  claim @locks == old @locks
+  claim every wish: Wish { (old @wishes).gap(@wishes, wish) <= 0 }
+  claim if (old @deals).last() is some(last) {
+    @wishes == last.from and @deals + [last] == old @deals
+  }
+
+  deal = @deals.pop() else return
+  @wishes = deal.from
+}
+
+// Any bargain that `offers` lists can be accepted. It then yields exactly the number of homes that
+// it promised, which are those that it previewed and those that matched before.
+pub proof fn keeps_its_promise(search: Search, offer: Bargain, homes: [Home]) {
+  require is_fair(offer, homes, search.wishes, search.locks)
+
+  spec wishes = accepted(search, offer).wishes
+  claim matching(homes, wishes).size == matching(homes, search.wishes).size + offer.added.size
+  claim every home in homes {
+    wishes.admits(home.terms) == (search.wishes.admits(home.terms) or offer.added.has(home))
+  }
+}
+
+spec fn accepted(search: Search, offer: Bargain) -> Search {
+  var changed = search
+  _ = changed.accept(offer)
+  changed
+}
