@@ -1,0 +1,18 @@
+// The range of each wish's slider. Every listing falls on a step of every scale.
+import ./listings { relisting_days }
+import ./terms { Wish }
+
+pub data Scale { low: i32, high: i32, step: i32 = 1 } where low < high and step > 0
+
+pub fn Scale.for_wish(wish: Wish, today: i32) -> Scale {
+  match wish {
+    :rent => Scale { low: 600, high: 3700, step: 10 }
+    :rooms => Scale { low: 0, high: 4 }
+    :area => Scale { low: 300, high: 1600, step: 10 }
+    :commute => Scale { low: 5, high: 80 }
+    :pets => Scale { low: 0, high: 3 }
+    :move_in => Scale { low: today, high: today + relisting_days - 1 }
+  }
+}
+
+pub fn Scale.clamp(self, amount: Int) -> i32 { i32(amount.clamp(@low, @high)) }

@@ -1,0 +1,28 @@
+.wishes {
+  display: grid;
+  grid-template-columns: repeat(auto-fit, minmax(min(17rem, 100%), 1fr));
+  background: var(--card);
+  border: 1px solid var(--border);
+  border-radius: 16px;
+  overflow: hidden;
+}
+
+header { grid-column: 1 / -1; padding: 0.9rem 1rem 0.7rem }
+header p { font-size: 0.85rem }
+
+.wish { display: grid; align-content: start; gap: 0.2rem; padding: 0.6rem 1rem; border-top: 1px solid var(--border) }
+.wish.locked { background: color-mix(in srgb, var(--have) 7%, transparent) }
+
+.top { display: flex; align-items: center; gap: 0.5rem }
+.name { flex: 1; display: grid; font-weight: 600; line-height: 1.15 }
+small { color: var(--muted-foreground); font-size: 0.75rem; font-weight: 400 }
+
+.amount { display: flex; align-items: baseline; gap: 0.3rem; font-weight: 600; white-space: nowrap }
+.amount input { width: 3.9rem; min-height: 0; height: 1.9rem; padding: 0 0.4rem; font: inherit; text-align: end }
+.amount input:disabled { opacity: 1; color: inherit; border-color: transparent; background: none; box-shadow: none }
+.amount small { min-width: 1.8rem }
+
+.lock { color: var(--muted-foreground) }
+.lock[aria-pressed="true"] { background: var(--primary); color: var(--primary-foreground) }
+
+select { min-height: 2rem; padding-block: 0; font-size: 0.85rem }

@@ -1,0 +1,89 @@
+import icons { Icon }
+import ./city { Workplace }
+import ./scale { Scale }
+import ./state
+import ./terms { Wish }
+import ./wording { amount_text }
+
+pub view WishPanel() {
+  <section class="wishes" aria-labelledby="wishes-title">
+    <header>
+      <h2 id="wishes-title">"Your wishes"</h2>
+      <p class="muted">"Lock the ones that you can’t give up."</p>
+    </header>
+    for wish in Wish.all { <WishControl wish={wish}/> }
+  </section>
+}
+
+view WishControl(wish: Wish) {
+  live amount = state.search.wishes.at(wish)
+  live is_locked = state.search.locks.has(wish)
+  live scale = Scale.for_wish(wish, state.today)
+
+  <div class="wish wish-{wish.name}" class.locked={@is_locked}>
+    <div class="top">
+      <span class="name">{wish.label}<small>{limit_words(wish)}</small></span>
+      <Amount wish={wish} amount={@amount} is_locked={@is_locked}/>
+      <button
+        class="lock icon ghost"
+        aria-label="Lock {wish.label.lower_ascii()}"
+        aria-pressed={@is_locked}
+        on.click={state.toggle_lock(wish)}
+      >
+        <Icon name={if @is_locked { icons.lock } else { icons.lock_open }}/>
+      </button>
+    </div>
+    <input
+      type="range"
+      aria-label={wish.label}
+      aria-valuetext={amount_text(wish, @amount)}
+      min={@scale.low}
+      max={@scale.high}
+      step={@scale.step}
+      disabled={@is_locked}
+      value={@amount}
+      on.input={state.set_wish(wish, value)}
+    />
+    if wish == :commute { <WorkplaceChoice/> }
+  </div>
+}
+
+table limit_words(wish: Wish) -> Str {
+  :rent or :commute        => "at most"
+  :rooms or :area or :pets => "at least"
+  :move_in                 => "at the latest"
+}
+
+// The wishes that have a unit here have too many steps to hit exactly on a slider, so they can also
+// be typed.
+table typed_unit(wish: Wish) -> Str? {
+  :rent    => "$/mo"
+  :area    => "sq ft"
+  :commute => "min"
+  else     => none
+}
+
+view Amount(wish: Wish, amount: Int, is_locked: Bool) {
+  if typed_unit(wish) is some(unit) {
+    <span class="amount">
+      <input
+        inputmode="numeric"
+        aria-label="{wish.label} in {unit}"
+        disabled={is_locked}
+        value={amount}
+        on.change={state.set_wish(wish, value)}
+      />
+      <small>{unit}</small>
+    </span>
+  } else {
+    <span class="amount">{amount_text(wish, amount)}</span>
+  }
+}
+
+view WorkplaceChoice() {
+  <select aria-label="Workplace" value={state.workplace} on.change={state.set_workplace(value)}>
+    for workplace in Workplace.all {
+      <option value={workplace.name}>"To {workplace.label}"</option>
+    }
+  </select>
+}

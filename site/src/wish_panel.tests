@@ -1,0 +1,45 @@
+import test_tabs { css, open_tab }
+
+with test_tabs
+
+// A test's clock starts on March 1, 2027.
+test "each wish shows its amount" {
+  tab = open_tab("/")
+  expect ["Rent in $/mo", "Floor area in sq ft", "Commute in min"].map(field => tab.value(field))
+    == ["1500", "850", "25"]
+  expect tab.texts(css(".amount")) == ["$/mo", "2 bedrooms", "sq ft", "min", "Cats OK", "Mar 31"]
+}
+
+test "with every slider at its loosest, every home matches" {
+  tab = open_tab("/")
+  tab.click("Lock pets")
+  for slider in ["Rent", "Commute", "Moving date"] {
+    tab.type(slider, tab.attribute(slider, "max") else "")
+  }
+
+  for slider in ["Bedrooms", "Floor area", "Pets"] {
+    tab.type(slider, tab.attribute(slider, "min") else "")
+  }
+
+  expect tab.texts(css("h1")) == ["640 homes match."]
+}
+
+test "a locked wish can't be moved until it's unlocked" {
+  tab = open_tab("/")
+  tab.click("Lock rent")
+  expect tab.attribute("Lock rent", "aria-pressed") == "true"
+  expect tab.is_disabled("Rent") and tab.is_disabled("Rent in $/mo")
+  tab.click("Lock rent")
+  expect tab.is_enabled("Rent") and tab.is_enabled("Rent in $/mo")
+}
+
+test "a typed amount is kept on the scale, and nonsense is turned down" {
+  tab = open_tab("/")
+  for (typed, kept) in [
+    ("1720", "1720"), ("lots", "1720"), ("", "1720"), ("99999999999", "3700"), ("-5", "600"),
+  ] {
+    tab.type("Rent in $/mo", typed)
+    tab.press("tab")
+    expect tab.value("Rent in $/mo") == kept and tab.value("Rent") == kept
+  }
+}
