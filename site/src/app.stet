@@ -1,5 +1,6 @@
 import icons { Icon }
 import ./listings { home_count }
+import ./match_list { MatchList }
 import ./state
 import ./wish_panel { WishPanel }
 
@@ -12,6 +13,7 @@ view Page() {
     <aside class="left"><WishPanel/></aside>
     <main>
       <h1 aria-live="polite">{verdict(state.matches.size)}</h1>
+      <MatchList/>
     </main>
   </div>
 }

@@ -1,0 +1,39 @@
+import icons { Icon }
+import ./facade { Facade }
+import ./home { Home }
+import ./terms { Wish }
+import ./wording { amount_text }
+
+pub view HomeCards(homes: [Home]) {
+  <ul class="homes">
+    for home in homes { <HomeCard home={home}/> }
+  </ul>
+}
+
+view HomeCard(home: Home) {
+  <li class="home">
+    <Facade id={home.id}/>
+    <h3>{home.address}</h3>
+    <p class="muted">{home.district}</p>
+    <ul class="facts">
+      for wish in Wish.all {
+        <li class="fact-{wish.name}">
+          <WishIcon wish={wish}/>{amount_text(wish, home.terms.at(wish))}
+        </li>
+      }
+    </ul>
+  </li>
+}
+
+pub view WishIcon(wish: Wish) {
+  name = match wish {
+    :rent => icons.wallet
+    :rooms => icons.bed_double
+    :area => icons.ruler
+    :commute => icons.tram_front
+    :pets => icons.paw_print
+    :move_in => icons.calendar
+  }
+
+  <Icon name={name}/>
+}

@@ -1,0 +1,40 @@
+import test_tabs { css, open_tab }
+import ./listings { listings }
+import ./reading { matches, test_day, verdict }
+
+with test_tabs
+
+test "the list has the homes that meet every wish, cheapest first, a page at a time" {
+  tab = open_tab("/")
+  tab.type("Rent", "2400")
+  tab.type("Workplace", "To the hospital")
+  homes = listings(:hospital, test_day).filter(home => {
+    it = home.terms
+    it.rent <= 2400
+      and it.rooms >= 2
+      and it.area >= 850
+      and it.commute <= 25
+      and it.pets >= 1
+      and it.move_in <= test_day + 30
+  })
+
+  expected = homes.sorted_by(home => home.terms.rent).map(home => home.address)
+
+  expect verdict(tab) == "{expected.size} homes match."
+  expect matches(tab) == expected[..12]
+  tab.click("Next page")
+  expect matches(tab) == expected[12..min(24, expected.size)]
+
+  tab.type("Rent", "1500")
+  expect matches(tab) == expected[..homes.count(home => home.terms.rent <= 1500)]
+}
+
+test "a card gives its home's facts, and the list can be put in another order" {
+  tab = open_tab("/")
+  tab.type("Rent", "2000")
+  expect matches(tab) == ["440 Garnet St", "220 Willow Row", "310 Baker Ave"]
+  expect tab.texts(css("#matches .home:first-child li"))
+    == ["$1,690", "2 bedrooms", "960 sq ft", "25 min", "Cats OK", "Mar 6"]
+  tab.type("Order", "Largest first")
+  expect matches(tab) == ["440 Garnet St", "310 Baker Ave", "220 Willow Row"]
+}
