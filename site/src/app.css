@@ -12,4 +12,3 @@ header { grid-column: 1 / -1; display: flex; flex-wrap: wrap; align-items: cente
 .logo { display: flex; align-items: center; gap: 0.4rem; color: var(--have); font: 700 1.5rem var(--font-heading) }
 
 main { display: grid; grid-template-columns: minmax(0, 1fr); gap: 1.25rem }
-h1 { font-size: clamp(2rem, 3.2vw, 2.9rem); line-height: 1.1 }

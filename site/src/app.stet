@@ -1,7 +1,9 @@
 import icons { Icon }
+import ./bargain_list { BargainList }
+import ./deal_list { DealList }
 import ./listings { home_count }
 import ./match_list { MatchList }
-import ./state
+import ./verdict { Verdict }
 import ./wish_panel { WishPanel }
 
 view Page() {
@@ -12,16 +14,10 @@ view Page() {
     </header>
     <aside class="left"><WishPanel/></aside>
     <main>
-      <h1 aria-live="polite">{verdict(state.matches.size)}</h1>
+      <Verdict/>
+      <DealList/>
+      <BargainList/>
       <MatchList/>
     </main>
   </div>
-}
-
-fn verdict(count: Int) -> Text {
-  match count {
-    0 => "Nothing matches. Yet."
-    1 => "1 home matches."
-    else => "{count} homes match."
-  }
 }

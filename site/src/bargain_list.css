@@ -1,0 +1,44 @@
+section, ol { display: grid; gap: 0.55rem }
+section { container-type: inline-size }
+header { display: flex; flex-wrap: wrap; align-items: baseline; gap: 0 0.75rem }
+
+.bargain {
+  display: grid;
+  grid-template-columns: auto minmax(0, 1fr) auto;
+  align-items: center;
+  gap: 0.7rem 0.9rem;
+  padding: 0.75rem;
+  background: var(--card);
+  border: 1px solid var(--border);
+  border-radius: 14px;
+}
+
+.gain {
+  display: grid;
+  place-content: center;
+  width: 3.7rem;
+  height: 3.7rem;
+  border-radius: 10px;
+  background: var(--offer-soft);
+  color: var(--offer);
+  font-size: 0.72rem;
+  line-height: 1.1;
+  text-align: center;
+}
+.gain strong { font-size: 1.45rem }
+.enough .gain { background: var(--offer); color: var(--card) }
+
+h3 { font-size: 1.15rem; line-height: 1.25 }
+
+.changes { display: flex; flex-wrap: wrap; gap: 0 0.9rem; margin-top: 0.25rem; color: var(--muted-foreground); font-size: 0.8rem }
+.changes li { display: flex; align-items: center; gap: 0.3rem }
+.changes b { color: var(--offer) }
+
+.buttons { display: flex; gap: 0.35rem }
+.accept { color: var(--offer); border-color: currentColor }
+.accept:hover { background: var(--offer); border-color: var(--offer); color: var(--card) }
+
+@container (width < 33rem) {
+  .bargain { grid-template-columns: auto minmax(0, 1fr) }
+  .buttons { grid-column: 1 / -1; justify-content: space-between }
+}

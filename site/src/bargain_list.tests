@@ -1,0 +1,72 @@
+import test_tabs { css, open_tab }
+import ./reading { bargains, deals, matches, verdict }
+
+with test_tabs
+
+const dearer_and_farther = "Pay $30 more and commute 5 minutes longer"
+
+test "each bargain says what it asks and how many homes it adds" {
+  tab = open_tab("/")
+  expect bargains(tab)[..4] == [
+    "Take 50 sq ft less",
+    dearer_and_farther,
+    "Commute 14 minutes longer",
+    "Commute 19 minutes longer",
+  ]
+  expect tab.texts(css(".gain"))[2..4] == ["+1 home", "+6 homes"]
+  expect tab.texts(css(".bargain:nth-child(2) .changes li"))
+    == ["$1,500 → $1,530", "25 min → 30 min"]
+}
+
+test "each bargain yields the homes that it promised, and Undo puts the page back" {
+  tab = open_tab("/")
+  tab.type("Rent", each("1500", "1700", "2000"))
+  (screen, count) = (tab.screen(), matches(tab).size)
+  gains = tab.texts(css(".gain strong")).filter_map(text => text.to_int())
+  expect gains.size >= 3
+  for at, sentence in bargains(tab) {
+    tab.click("Accept: {sentence}")
+    expect verdict(tab).starts_with("{count + gains[at]} home")
+    expect matches(tab).size == count + gains[at]
+    expect deals(tab) == ["Agreed: {sentence}"] and tab.is_focused(css("h1"))
+    tab.click("Undo")
+    expect tab.screen() == screen
+  }
+}
+
+test "bargains pile up and move the sliders, and Undo spares what was set by hand" {
+  tab = open_tab("/")
+  tab.click("Accept: {dearer_and_farther}")
+  expect tab.value("Rent") == "1530" and tab.value("Commute") == "30"
+  tab.click("Accept: {bargains(tab)[0]}")
+  expect deals(tab).size == 2
+  tab.click("Undo")
+  tab.type("Rent", "1400")
+  tab.click("Lock rent")
+  expect deals(tab) == ["Agreed: Commute 5 minutes longer"]
+  tab.click("Undo")
+  expect tab.value("Rent") == "1400" and tab.value("Commute") == "25"
+}
+
+test "locking a wish withdraws the bargains that loosen it" {
+  tab = open_tab("/")
+  expect bargains(tab).any(sentence => sentence.starts_with("Pay"))
+  tab.click("Lock rent")
+  expect bargains(tab).size > 0 and not bargains(tab).any(sentence => sentence.starts_with("Pay"))
+}
+
+test "bargains stop when there are enough homes, and come back for a higher goal" {
+  tab = open_tab("/")
+  tab.type("Rent", "2000")
+  tab.click("3 homes")
+  expect verdict(tab) == "3 homes match." and bargains(tab).is_empty()
+  tab.click("10 homes")
+  expect tab.texts(css(".gain")).has("+7 homes")
+}
+
+test "a double click accepts one bargain, and doesn't press what moves under the pointer" {
+  test_tabs.browser_only()
+  tab = open_tab("/")
+  tab.double_click("Accept: {bargains(tab)[each(0..3)]}")
+  expect deals(tab).size == 1
+}

@@ -1,0 +1,48 @@
+import ./state
+import ./wording { homes_text }
+
+const goals: List<Size> = [1, 3, 5, 10, 20]
+
+pub view Verdict() {
+  <div class="verdict">
+    <h1 id="verdict" tabindex="-1" aria-live="polite">{headline(state.matches.size)}</h1>
+    <div class="goal">
+      <span id="goal-label" class="muted">"Homes you’d like to choose from"</span>
+      <div class="segmented" role="group" aria-labelledby="goal-label">
+        for goal in goals {
+          <button
+            class="small"
+            aria-label={homes_text(goal)}
+            aria-pressed={goal == state.goal}
+            on.click={state.set_goal(goal)}
+          >
+            "{goal}"
+          </button>
+        }
+      </div>
+    </div>
+  </div>
+}
+
+fn headline(count: Int) -> Text {
+  match count {
+    0 => "Nothing matches. Yet."
+    1 => "1 home matches."
+    else => "{count} homes match."
+  }
+}
+
+// A button that changes the verdict and then goes away, so it hands the focus to the verdict. It
+// ignores the second half of a double click, which would land on whatever has taken its place.
+pub view DecidingButton(on.decide, children: view(), ...button) {
+  <button
+    ...
+    on.click={
+      if event.click_count > 1 { return }
+      on.decide()
+      Window.focus("verdict")
+    }
+  >
+    children()
+  </button>
+}
