@@ -16,4 +16,5 @@
 body { background: var(--paper) }
 h1, h2, h3, p, ul, ol { margin: 0 }
 ul, ol { padding: 0; list-style: none }
-h2 { font-size: 1.35rem }
+h2, h3 { font-family: var(--font-heading) }
+h2 { font-size: 1.4rem }

@@ -35,7 +35,14 @@ h3 { font-size: 1.15rem; line-height: 1.25 }
 .changes b { color: var(--offer) }
 
 .buttons { display: flex; gap: 0.35rem }
-.accept { color: var(--offer); border-color: currentColor }
+.peek { gap: 0.3rem; padding-inline: 0.4rem }
+.faces { display: flex; padding-inline-end: 0.85rem }
+.faces span { width: 1.9rem; height: 1.9rem; margin-inline-end: -0.8rem; border: 2px solid var(--card); border-radius: 50%; overflow: hidden }
+.faces :global(.facade) { display: block; width: 100%; height: 100% }
+
+.added { grid-column: 1 / -1 }
+
+.accept { background: none; color: var(--offer); border: 1px solid currentColor; font-weight: 600 }
 .accept:hover { background: var(--offer); border-color: var(--offer); color: var(--card) }
 
 @container (width < 33rem) {

@@ -1,8 +1,13 @@
+import icons { Icon }
 import ./bargain { Bargain }
-import ./home_card { WishIcon }
+import ./facade { Facade }
+import ./home_card { HomeCards, WishIcon }
+import ./preview
 import ./state
 import ./verdict { DecidingButton }
 import ./wording { amount_text, bargain_text }
+
+const most_faces = 3
 
 pub view BargainList() {
   if not state.bargains.is_empty() {
@@ -20,6 +25,7 @@ pub view BargainList() {
 
 view BargainRow(offer: Bargain) {
   live sentence = bargain_text(offer.from, offer.to)
+  live is_open = preview.opened == offer
 
   <li class="bargain" class.enough={state.matches.size + offer.added.size >= state.goal}>
     <p class="gain">
@@ -31,6 +37,20 @@ view BargainRow(offer: Bargain) {
       <Changes offer={offer}/>
     </div>
     <div class="buttons">
+      <button
+        class="peek ghost"
+        aria-label="Preview: {@sentence}"
+        aria-expanded={@is_open}
+        on.click={preview.toggle(offer)}
+      >
+        <span class="faces">
+          for home in offer.added[..min(offer.added.size, most_faces)] {
+            <span><Facade id={home.id}/></span>
+          }
+        </span>
+        "Preview"
+        <Icon name={if @is_open { icons.chevron_up } else { icons.chevron_down }}/>
+      </button>
       <DecidingButton
         class="accept"
         aria-label="Accept: {@sentence}"
@@ -39,6 +59,7 @@ view BargainRow(offer: Bargain) {
         "Accept"
       </DecidingButton>
     </div>
+    if @is_open { <div class="added"><HomeCards homes={offer.added}/></div> }
   </li>
 }
 

@@ -70,3 +70,25 @@ test "a double click accepts one bargain, and doesn't press what moves under the
   tab.double_click("Accept: {bargains(tab)[each(0..3)]}")
   expect deals(tab).size == 1
 }
+
+test "a preview shows the homes that accepting brings back, and changes nothing" {
+  tab = open_tab("/")
+  for sentence in bargains(tab) {
+    tab.click("Preview: {sentence}")
+    previewed = tab.texts(css(".added h3"))
+    expect verdict(tab) == "Nothing matches. Yet."
+    tab.click("Accept: {sentence}")
+    expect matches(tab).sorted() == previewed.sorted()
+    expect tab.count(css(".added")) == 0
+    tab.click("Undo")
+  }
+}
+
+test "a preview marks where a home falls short, and closes at a second click" {
+  tab = open_tab("/")
+  tab.click("Preview: {dearer_and_farther}")
+  expect tab.texts(css(".added h3")) == ["423 Anchor Ave"]
+  expect tab.texts(css(".short")) == ["$1,530 (a concession)", "30 min (a concession)"]
+  tab.click("Preview: {dearer_and_farther}")
+  expect tab.count(css(".added")) == 0
+}

@@ -10,3 +10,4 @@ p { padding: 0 0.75rem; font-size: 0.8rem }
 .facts li { display: flex; align-items: center; gap: 0.35rem; padding: 0.12rem 0.3rem; border-radius: 6px }
 .facts :global(svg) { flex: none; opacity: 0.65 }
 .fact-rent { font-weight: 700 }
+.short { background: var(--offer-soft); color: var(--offer); font-weight: 700 }

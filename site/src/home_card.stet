@@ -1,6 +1,7 @@
 import icons { Icon }
 import ./facade { Facade }
 import ./home { Home }
+import ./state
 import ./terms { Wish }
 import ./wording { amount_text }
 
@@ -17,8 +18,10 @@ view HomeCard(home: Home) {
     <p class="muted">{home.district}</p>
     <ul class="facts">
       for wish in Wish.all {
-        <li class="fact-{wish.name}">
+        falls_short = state.search.wishes.gap(home.terms, wish) > 0
+        <li class="fact-{wish.name}" class.short={falls_short}>
           <WishIcon wish={wish}/>{amount_text(wish, home.terms.at(wish))}
+          if falls_short { <span class="sr-only">" (a concession)"</span> }
         </li>
       }
     </ul>
