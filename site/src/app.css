@@ -1,8 +1,8 @@
 .page {
   display: grid;
-  grid-template-columns: 19.5rem minmax(0, 1fr);
+  grid-template-columns: 19.5rem minmax(0, 1fr) clamp(19rem, 27vw, 28rem);
   align-items: start;
-  gap: 1rem 1.75rem;
+  gap: 1rem 1.5rem;
   max-width: 98rem;
   margin-inline: auto;
   padding: 1rem 1.5rem 3rem;
@@ -12,3 +12,4 @@ header { grid-column: 1 / -1; display: flex; flex-wrap: wrap; align-items: cente
 .logo { display: flex; align-items: center; gap: 0.4rem; color: var(--have); font: 700 1.5rem var(--font-heading) }
 
 main { display: grid; grid-template-columns: minmax(0, 1fr); gap: 1.25rem }
+.right { position: sticky; top: 1rem }

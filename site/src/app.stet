@@ -1,5 +1,6 @@
 import icons { Icon }
 import ./bargain_list { BargainList }
+import ./city_map { CityMap }
 import ./deal_list { DealList }
 import ./listings { home_count }
 import ./match_list { MatchList }
@@ -19,5 +20,6 @@ view Page() {
       <BargainList/>
       <MatchList/>
     </main>
+    <aside class="right"><CityMap/></aside>
   </div>
 }

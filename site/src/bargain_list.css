@@ -12,6 +12,7 @@ header { display: flex; flex-wrap: wrap; align-items: baseline; gap: 0 0.75rem }
   border: 1px solid var(--border);
   border-radius: 14px;
 }
+.shown { border-color: var(--offer); box-shadow: 0 3px 14px color-mix(in srgb, var(--offer) 16%, transparent) }
 
 .gain {
   display: grid;

@@ -27,7 +27,15 @@ view BargainRow(offer: Bargain) {
   live sentence = bargain_text(offer.from, offer.to)
   live is_open = preview.opened == offer
 
-  <li class="bargain" class.enough={state.matches.size + offer.added.size >= state.goal}>
+  <li
+    class="bargain"
+    class.enough={state.matches.size + offer.added.size >= state.goal}
+    class.shown={preview.bargain == offer}
+    on.pointerenter={preview.point_at(offer)}
+    on.pointerleave={preview.point_at(none)}
+    on.focusin={preview.point_at(offer)}
+    on.focusout={preview.point_at(none)}
+  >
     <p class="gain">
       <strong>"+{offer.added.size}"</strong>
       if offer.added.size == 1 { " home" } else { " homes" }
@@ -54,7 +62,10 @@ view BargainRow(offer: Bargain) {
       <DecidingButton
         class="accept"
         aria-label="Accept: {@sentence}"
-        on.decide={state.accept(offer)}
+        on.decide={
+          preview.point_at(none)
+          state.accept(offer)
+        }
       >
         "Accept"
       </DecidingButton>

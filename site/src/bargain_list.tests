@@ -65,7 +65,6 @@ test "bargains stop when there are enough homes, and come back for a higher goal
 }
 
 test "a double click accepts one bargain, and doesn't press what moves under the pointer" {
-  test_tabs.browser_only()
   tab = open_tab("/")
   tab.double_click("Accept: {bargains(tab)[each(0..3)]}")
   expect deals(tab).size == 1

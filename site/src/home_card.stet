@@ -1,6 +1,7 @@
 import icons { Icon }
 import ./facade { Facade }
 import ./home { Home }
+import ./preview
 import ./state
 import ./terms { Wish }
 import ./wording { amount_text }
@@ -12,7 +13,11 @@ pub view HomeCards(homes: [Home]) {
 }
 
 view HomeCard(home: Home) {
-  <li class="home">
+  <li
+    class="home"
+    on.pointerenter={preview.point_at_home(home.id)}
+    on.pointerleave={preview.point_at_home(none)}
+  >
     <Facade id={home.id}/>
     <h3>{home.address}</h3>
     <p class="muted">{home.district}</p>

@@ -20,7 +20,8 @@ const street_names: List<Text> = [
 
 const street_kinds: List<Text> = ["St", "Ave", "Lane", "Row", "Road"]
 
-// The homes as they are today, for someone who commutes to this workplace.
+// The homes as they are today, for someone who commutes to this workplace. A home's id is its place
+// in the list.
 pub fn listings(workplace: Workplace, today: i32) -> List<Home> {
   var rng = random.new(7)
   var homes = List<Home>()

@@ -1,0 +1,107 @@
+import extra/zoomable { Zoomable }
+import ./city { District, coast_x, commute_radius, distance, map_size, parks, river_y }
+import ./home { Home, Point }
+import ./home_card { HomeCards }
+import ./preview
+import ./state
+
+// How far from a home's dot a click may be, and still pick it.
+const picking_distance = 20.0
+
+pub view CityMap() {
+  var picked_id: Int? = none
+
+  fn pick(event: PointerEvent) {
+    place = Point { x: to_map(event.x / event.width), y: to_map(event.y / event.height) }
+    near = state.homes.filter(home => distance(home.place, place) <= picking_distance)
+    @picked_id = near.min_by(home => distance(home.place, place))?.id
+    preview.point_at_home(none)
+  }
+
+  <section aria-label="Map">
+    <div class="frame">
+      <Zoomable label="Map of Port Alder" most={4.0}>
+        <svg
+          id="map"
+          viewBox="0 0 {map_size} {map_size}"
+          role="img"
+          aria-label="Where the homes are"
+          on.click={pick(event)}
+        >
+          <Geography/>
+          <path class="others" d={dots_path(state.homes)}/>
+          <Commutes/>
+          for district in District.all {
+            <text x={district.x} y={district.y}>{district.label}</text>
+          }
+          <Pins picked_id={@picked_id}/>
+        </svg>
+      </Zoomable>
+      <Legend/>
+    </div>
+    if @picked_id is some(id) {
+      <div id="picked"><HomeCards homes={[state.homes[id]]}/></div>
+    } else {
+      <p class="muted">
+        "Point at a bargain to light up its homes, or pick any dot to see that listing."
+      </p>
+    }
+  </section>
+}
+
+fn to_map(fraction: F64) -> Int { (fraction * F64(map_size)).to_int_clamped(0, map_size) }
+
+// Hundreds of dots are cheaper as one path, in which each is a line of no length with round ends.
+fn dots_path(homes: [Home]) -> Text {
+  homes.map(home => "M{home.place.x} {home.place.y}h0").join("")
+}
+
+view Geography() {
+  steps = List.filled_by(map_size / 10 + 1, step => step * 10)
+  river = steps.map(x => "{x} {river_y(x).to_fixed(1)}").join("L")
+  coast = steps.map(y => "{coast_x(y).to_fixed(1)} {y}").join("L")
+  streets = steps.filter(at => at % 60 == 30).map(at => "M{at} 0v{map_size}M0 {at}h{map_size}")
+
+  <path class="streets" d={streets.join("")}/>
+  for at, park in parks key at {
+    <circle class="park" cx={park.center.x} cy={park.center.y} r={park.radius}/>
+  }
+  <path class="river" d="M{river}"/>
+  <path class="sea" d="M{coast}H{map_size}V0z"/>
+}
+
+view Commutes() {
+  work = state.workplace
+
+  if preview.bargain is some(offer) and offer.to.commute > offer.from.commute {
+    <circle class="ring stretched" cx={work.x} cy={work.y} r={commute_radius(offer.to.commute)}/>
+  }
+  <circle class="ring" cx={work.x} cy={work.y} r={commute_radius(state.search.wishes.commute)}/>
+  <path class="work" d="M{work.x} {work.y - 12}l12 12l-12 12l-12 -12z"/>
+}
+
+view Pins(picked_id: Int?) {
+  // A few matches should stand out, but many mustn't cover each other.
+  radius = if state.matches.size > 40 { 6 } else { 9 }
+
+  for home in state.matches {
+    <circle class="pin match" cx={home.place.x} cy={home.place.y} r={radius}/>
+  }
+  if preview.bargain is some(offer) {
+    for home in offer.added {
+      <circle class="pin offered" cx={home.place.x} cy={home.place.y} r="10"/>
+    }
+  }
+  if (preview.home_id else picked_id) is some(id) {
+    <circle class="halo" cx={state.homes[id].place.x} cy={state.homes[id].place.y} r="16"/>
+  }
+}
+
+view Legend() {
+  <ul class="legend">
+    <li><i class="key match"></i>"Matches"</li>
+    <li><i class="key offered"></i>"Bargain adds"</li>
+    <li><i class="key work"></i>"Work"</li>
+    <li><i class="key ring"></i>"Within {state.search.wishes.commute} min"</li>
+  </ul>
+}
