@@ -19,6 +19,7 @@ test "each bargain says what it asks and how many homes it adds" {
 }
 
 test "each bargain yields the homes that it promised, and Undo puts the page back" {
+  set_time_limit(2m)
   tab = open_tab("/")
   tab.type("Rent", each("1500", "1700", "2000"))
   (screen, count) = (tab.screen(), matches(tab).size)

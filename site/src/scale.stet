@@ -1,6 +1,8 @@
 // The range of each wish's slider. Every listing falls on a step of every scale.
 import ./listings { relisting_days }
-import ./terms { Wish }
+import ./terms { Terms, Wish }
+
+const most_bars = 26
 
 pub data Scale { low: i32, high: i32, step: i32 = 1 } where low < high and step > 0
 
@@ -16,3 +18,15 @@ pub fn Scale.for_wish(wish: Wish, today: i32) -> Scale {
 }
 
 pub fn Scale.clamp(self, amount: Int) -> i32 { i32(amount.clamp(@low, @high)) }
+
+// Cuts the scale into parts of about the same width, and counts the homes in each.
+pub fn Scale.tally(self, wish: Wish, homes: [Terms]) -> List<Int> {
+  steps = Int(@high - @low) / @step + 1
+  bars = min(steps, most_bars)
+  var counts = List.filled(bars, 0)
+  for home in homes {
+    counts[Int(home.at(wish) - @low) / @step * bars / steps] += 1
+  }
+
+  counts
+}

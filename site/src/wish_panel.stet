@@ -1,5 +1,7 @@
 import icons { Icon }
 import ./city { Workplace }
+import ./histogram { Histogram }
+import ./preview
 import ./scale { Scale }
 import ./state
 import ./terms { Wish }
@@ -22,7 +24,14 @@ view WishControl(wish: Wish) {
 
   <div class="wish wish-{wish.name}" class.locked={@is_locked}>
     <div class="top">
-      <span class="name">{wish.label}<small>{limit_words(wish)}</small></span>
+      <span class="name">
+        {wish.label}
+        if preview.bargain is some(offer) and offer.concessions().has(wish) {
+          <small class="stretch">"→ {amount_text(wish, offer.to.at(wish))}"</small>
+        } else {
+          <small>{limit_words(wish)}</small>
+        }
+      </span>
       <Amount wish={wish} amount={@amount} is_locked={@is_locked}/>
       <button
         class="lock icon ghost"
@@ -33,6 +42,7 @@ view WishControl(wish: Wish) {
         <Icon name={if @is_locked { icons.lock } else { icons.lock_open }}/>
       </button>
     </div>
+    <Histogram wish={wish} scale={@scale}/>
     <input
       type="range"
       aria-label={wish.label}
