@@ -3,6 +3,7 @@ import ./bargain_list { BargainList }
 import ./city_map { CityMap }
 import ./deal_list { DealList }
 import ./listings { home_count }
+import ./lock_advice { LockAdvice }
 import ./match_list { MatchList }
 import ./verdict { Verdict }
 import ./wish_panel { WishPanel }
@@ -17,6 +18,7 @@ view Page() {
     <main>
       <Verdict/>
       <DealList/>
+      <LockAdvice/>
       <BargainList/>
       <MatchList/>
     </main>
