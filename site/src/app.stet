@@ -2,6 +2,7 @@ import icons { Icon }
 import ./bargain_list { BargainList }
 import ./city_map { CityMap }
 import ./deal_list { DealList }
+import ./example_picker { ExamplePicker }
 import ./listings { home_count }
 import ./lock_advice { LockAdvice }
 import ./match_list { MatchList }
@@ -13,6 +14,7 @@ view Page() {
     <header>
       <span class="logo"><Icon name={icons.house_heart}/>"Nearly Home"</span>
       <span class="muted">"{home_count} made-up apartments in Port Alder"</span>
+      <ExamplePicker/>
     </header>
     <aside class="left"><WishPanel/></aside>
     <main>

@@ -6,21 +6,20 @@ import ./city { Workplace }
 import ./home { matching }
 import ./listings { listings }
 import ./offers { offers }
+import ./renter { Example, Goal }
 import ./scale { Scale }
-import ./search { Search }
-import ./terms { Terms, Wish }
+import ./terms { Wish }
 
 pub var today = local_day(Clock.now())
 
-pub var search = Search(
-  Terms { rent: 1500, rooms: 2, area: 850, commute: 25, pets: 1, move_in: @today + 30 },
-  [:pets],
-)
+var renter = Example.couple.renter(@today)
 
-pub var workplace = Workplace.city_hall
+pub live search = @renter.search
+pub live workplace = @renter.workplace
+pub live goal = @renter.goal
 
-// How many homes the renter would like to choose from. With fewer, they're offered bargains.
-pub var goal: Size = 5
+// It's none once the renter has changed anything.
+pub live example = Example.all.first_where(it => it.renter(@today) == @renter)
 
 pub live homes = listings(@workplace, @today)
 pub live matches = matching(@homes, @search.wishes)
@@ -31,14 +30,16 @@ fn local_day(now: Moment) -> i32 {
 }
 
 pub fn set_wish(wish: Wish, amount: Int) {
-  @search.set(wish, Scale.for_wish(wish, @today).clamp(amount))
+  @renter.search.set(wish, Scale.for_wish(wish, @today).clamp(amount))
 }
 
-pub fn toggle_lock(wish: Wish) { @search.toggle_lock(wish) }
-pub fn set_workplace(chosen: Workplace) { @workplace = chosen }
+pub fn toggle_lock(wish: Wish) { @renter.search.toggle_lock(wish) }
+pub fn set_workplace(chosen: Workplace) { @renter.workplace = chosen }
 
-pub fn set_goal(count: Size) { @goal = count }
+pub fn set_goal(count: Goal) { @renter.goal = count }
 
-pub fn accept(offer: Bargain) { _ = @search.accept(offer) }
+pub fn accept(offer: Bargain) { _ = @renter.search.accept(offer) }
 
-pub fn undo() { @search.undo() }
+pub fn undo() { @renter.search.undo() }
+
+pub fn start_as(chosen: Example) { @renter = chosen.renter(@today) }

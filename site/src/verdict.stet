@@ -1,7 +1,8 @@
+import ./renter { Goal }
 import ./state
 import ./wording { homes_text }
 
-const goals: List<Size> = [1, 3, 5, 10, 20]
+const goals: List<Goal> = [1, 3, 5, 10, 20]
 
 pub view Verdict() {
   <div class="verdict">

@@ -1,0 +1,23 @@
+import test_tabs { open_tab }
+import ./reading { deals }
+
+with test_tabs
+
+test "one untouched example gives way to another at once" {
+  tab = open_tab("/")
+  tab.click("A student")
+  expect tab.value("Rent") == "1050" and tab.value("Workplace") == "university"
+  expect tab.is_disabled("Rent") and tab.is_enabled("Pets")
+  expect tab.attribute("A student", "aria-pressed") == "true"
+}
+
+test "a search of one's own is only replaced after a yes" {
+  tab = open_tab("/")
+  tab.click("Accept: Take 50 sq ft less")
+  tab.click("A student")
+  tab.click("Cancel")
+  expect tab.value("Rent") == "1500" and deals(tab).size == 1
+  tab.click("A student")
+  tab.click("Start over")
+  expect tab.value("Rent") == "1050" and deals(tab).is_empty()
+}

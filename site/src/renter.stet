@@ -1,0 +1,38 @@
+import ./city { Workplace }
+import ./search { Search }
+import ./terms { Terms }
+
+// How many homes someone would like to choose from. With fewer, they're offered bargains.
+pub type Goal = Int where 1 <= it <= 20
+
+// All that a renter has told the page.
+pub data Renter { search: Search, workplace: Workplace, goal: Goal = 5 }
+
+// Renters to start from. Each asks for more than the city has.
+pub table Example | label: Str {
+  couple          | "A couple with a cat"
+  student         | "A student"
+  family          | "A family with a dog"
+  newcomer        | "A newcomer in a hurry"
+}
+
+pub fn Example.renter(self, today: i32) -> Renter {
+  match self {
+    :couple => {
+      wishes = Terms { rent: 1500, rooms: 2, area: 850, commute: 25, pets: 1, move_in: today + 30 }
+      Renter { search: Search(wishes, [:pets]), workplace: :city_hall }
+    }
+    :student => {
+      wishes = Terms { rent: 1050, rooms: 1, area: 520, commute: 20, pets: 0, move_in: today + 21 }
+      Renter { search: Search(wishes, [:rent]), workplace: :university }
+    }
+    :family => {
+      wishes = Terms { rent: 1800, rooms: 3, area: 1100, commute: 25, pets: 3, move_in: today + 42 }
+      Renter { search: Search(wishes, [:rooms, :pets]), workplace: :hospital }
+    }
+    :newcomer => {
+      wishes = Terms { rent: 1400, rooms: 1, area: 650, commute: 20, pets: 0, move_in: today + 10 }
+      Renter { search: Search(wishes, [:move_in]), workplace: :harbor }
+    }
+  }
+}
