@@ -1,8 +1,57 @@
-import test_tabs { css, open_tab }
+import test_tabs { css, open_tab, wait }
+import ./reading { bargains, deals, matches, verdict }
 
 with test_tabs
 
 test "the page opens on a search that nothing matches" {
   tab = open_tab("/")
   expect tab.texts(css("h1")) == ["Nothing matches. Yet."]
+}
+
+test "a search outlasts a reload, and can still be undone" {
+  tab = open_tab("/")
+  tab.click("Accept: Take 50 sq ft less")
+  tab.click("Lock rent")
+  tab.click("10 homes")
+  screen = tab.screen()
+  tab.reload()
+  expect tab.screen() == screen
+  tab.click("Undo")
+  expect tab.value("Floor area") == "850"
+}
+
+test "two tabs share their locks and their bargains" {
+  (first, second) = (open_tab("/"), open_tab("/"))
+  first.click("Accept: Take 50 sq ft less")
+  second.click("Lock rent")
+  expect matches(second) == ["325 Rowan Road"]
+  expect not bargains(first).any(sentence => sentence.starts_with("Pay"))
+  second.click("Undo")
+  expect deals(first).is_empty() and first.is_disabled("Rent")
+}
+
+test "a locked moving date doesn't slip as the days go by" {
+  tab = open_tab("/")
+  tab.click("Lock moving date")
+  tab.close()
+  wait(24h * 40)
+  later = open_tab("/")
+  expect later.is_visible("Mar 31") and later.is_visible("has passed")
+  expect later.is_visible("Your locks rule out every home")
+  later.click("Unlock moving date")
+  expect bargains(later).size > 0 and bargains(later).all(sentence => sentence.ends_with("later"))
+}
+
+test "the page works when what was saved is damaged, or nothing more can be saved" {
+  tab = open_tab("/")
+  tab.store(:local, "renter", `{"search": 7}`)
+  tab.reload()
+  tab.set_storage_full(true)
+  tab.click("Accept: Take 50 sq ft less")
+  expect verdict(tab) == "1 home matches."
+}
+
+test "random use doesn't break the page" {
+  set_time_limit(2m)
+  open_tab("/").run_random_steps(120)
 }

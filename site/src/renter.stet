@@ -1,3 +1,4 @@
+import json { Json }
 import ./city { Workplace }
 import ./search { Search }
 import ./terms { Terms }
@@ -7,6 +8,7 @@ pub type Goal = Int where 1 <= it <= 20
 
 // All that a renter has told the page.
 pub data Renter { search: Search, workplace: Workplace, goal: Goal = 5 }
+pub Renter is Json
 
 // Renters to start from. Each asks for more than the city has.
 pub table Example | label: Str {

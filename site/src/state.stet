@@ -1,5 +1,6 @@
 // What the page knows, and each way in which that can change.
 import locale
+import storage
 import time
 import ./bargain { Bargain }
 import ./city { Workplace }
@@ -12,7 +13,9 @@ import ./terms { Wish }
 
 pub var today = local_day(Clock.now())
 
-var renter = Example.couple.renter(@today)
+// The accepted bargains are saved with the wishes, so Undo is right after a reload and in any tab.
+live saved = storage.slot("renter", Example.couple.renter(@today))
+live renter = @saved.value
 
 pub live search = @renter.search
 pub live workplace = @renter.workplace
@@ -30,16 +33,19 @@ fn local_day(now: Moment) -> i32 {
 }
 
 pub fn set_wish(wish: Wish, amount: Int) {
-  @renter.search.set(wish, Scale.for_wish(wish, @today).clamp(amount))
+  on_scale = Scale.for_wish(wish, @today).clamp(amount)
+  @saved.change(it => it.search.set(wish, on_scale))
 }
 
-pub fn toggle_lock(wish: Wish) { @renter.search.toggle_lock(wish) }
-pub fn set_workplace(chosen: Workplace) { @renter.workplace = chosen }
+pub fn toggle_lock(wish: Wish) { @saved.change(it => it.search.toggle_lock(wish)) }
 
-pub fn set_goal(count: Goal) { @renter.goal = count }
+// If the bargain is out of date, nothing changes, and the list is about to show the current ones.
+pub fn accept(offer: Bargain) { _ = @saved.change(it => it.search.accept(offer)) }
 
-pub fn accept(offer: Bargain) { _ = @renter.search.accept(offer) }
+pub fn undo() { @saved.change(it => it.search.undo()) }
 
-pub fn undo() { @renter.search.undo() }
+pub fn set_workplace(chosen: Workplace) { @saved.change(it => it.workplace = chosen) }
 
-pub fn start_as(chosen: Example) { @renter = chosen.renter(@today) }
+pub fn set_goal(count: Goal) { @saved.change(it => it.goal = count) }
+
+pub fn start_as(chosen: Example) { @saved.set(chosen.renter(@today)) }

@@ -16,7 +16,7 @@ header p { font-size: 0.85rem }
 .top { display: flex; align-items: center; gap: 0.5rem }
 .name { flex: 1; display: grid; font-weight: 600; line-height: 1.15 }
 small { color: var(--muted-foreground); font-size: 0.75rem; font-weight: 400 }
-.stretch { color: var(--offer); font-weight: 700; white-space: nowrap }
+.stretch, .passed { color: var(--offer); font-weight: 700; white-space: nowrap }
 
 .amount { display: flex; align-items: baseline; gap: 0.3rem; font-weight: 600; white-space: nowrap }
 .amount input { width: 3.9rem; min-height: 0; height: 1.9rem; padding: 0 0.4rem; font: inherit; text-align: end }
