@@ -13,3 +13,15 @@ header { grid-column: 1 / -1; display: flex; flex-wrap: wrap; align-items: cente
 
 main { display: grid; grid-template-columns: minmax(0, 1fr); gap: 1.25rem }
 .right { position: sticky; top: 1rem }
+
+@media (height >= 50rem) { .left { position: sticky; top: 1rem } }
+
+@media (width < 72rem) {
+  .page { grid-template-columns: minmax(0, 1fr) 36vw }
+  .left { display: none }
+}
+
+@media (width < 46rem) {
+  .page { grid-template-columns: minmax(0, 1fr); padding-inline: 0.9rem }
+  .right { position: static }
+}

@@ -7,6 +7,7 @@ import ./listings { home_count }
 import ./lock_advice { LockAdvice }
 import ./match_list { MatchList }
 import ./verdict { Verdict }
+import ./wish_drawer { WishDrawer }
 import ./wish_panel { WishPanel }
 
 view Page() {
@@ -18,6 +19,7 @@ view Page() {
     </header>
     <aside class="left"><WishPanel/></aside>
     <main>
+      <WishDrawer/>
       <Verdict/>
       <DealList/>
       <LockAdvice/>

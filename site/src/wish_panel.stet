@@ -8,9 +8,9 @@ import ./terms { Wish }
 import ./wording { amount_text }
 
 pub view WishPanel() {
-  <section class="wishes" aria-labelledby="wishes-title">
+  <section class="wishes" aria-label="Your wishes">
     <header>
-      <h2 id="wishes-title">"Your wishes"</h2>
+      <h2>"Your wishes"</h2>
       <p class="muted">"Lock the ones that you can’t give up."</p>
     </header>
     for wish in Wish.all { <WishControl wish={wish}/> }

@@ -1,0 +1,49 @@
+import icons { Icon }
+import widgets/dialog
+import ./home_card { WishIcon }
+import ./state
+import ./terms { Wish }
+import ./wish_panel { WishPanel }
+import ./wording { amount_text, homes_text }
+
+// A narrow window has room for only a summary of the wishes, and their controls are in a drawer.
+pub view WishDrawer() {
+  var is_open = false
+
+  <div class="summary">
+    <ul aria-label="Summary of your wishes">
+      for wish in Wish.all {
+        is_locked = state.search.locks.has(wish)
+        <li class.locked={is_locked}>
+          if is_locked {
+            <Icon name={icons.lock}/><span class="sr-only">"Locked: "</span>
+          } else {
+            <WishIcon wish={wish}/>
+          }
+          {amount_text(wish, state.search.wishes.at(wish))}
+        </li>
+      }
+    </ul>
+    <button class="primary" on.click={@is_open = true}>
+      <Icon name={icons.sliders_horizontal}/>"Change or lock wishes"
+    </button>
+  </div>
+  if @is_open {
+    <dialog.Sheet
+      side={:left}
+      class="drawer"
+      aria-label="Change or lock wishes"
+      on.close={@is_open = false}
+    >
+      <WishPanel/>
+      // The focus would otherwise start in the rent's field, and bring up a phone's keyboard.
+      <button autofocus class="primary done" on.click={@is_open = false}>
+        if state.matches.is_empty() {
+          "No matches: see your options"
+        } else {
+          "See {homes_text(state.matches.size)}"
+        }
+      </button>
+    </dialog.Sheet>
+  }
+}
