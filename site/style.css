@@ -13,7 +13,7 @@
   --faint: light-dark(#ddd5c6, #433f38);
 }
 
-body { background: var(--paper) }
+html, body { background: var(--paper) }
 h1, h2, h3, p, ul, ol { margin: 0 }
 ul, ol { padding: 0; list-style: none }
 h2, h3 { font-family: var(--font-heading) }

@@ -12,7 +12,7 @@ header { grid-column: 1 / -1; display: flex; flex-wrap: wrap; align-items: cente
 .logo { display: flex; align-items: center; gap: 0.4rem; color: var(--have); font: 700 1.5rem var(--font-heading) }
 
 main { display: grid; grid-template-columns: minmax(0, 1fr); gap: 1.25rem }
-.right { position: sticky; top: 1rem }
+.right { position: sticky; top: 1rem; max-height: calc(100dvh - 2rem); overflow-y: auto }
 
 @media (height >= 50rem) { .left { position: sticky; top: 1rem } }
 
@@ -23,5 +23,5 @@ main { display: grid; grid-template-columns: minmax(0, 1fr); gap: 1.25rem }
 
 @media (width < 46rem) {
   .page { grid-template-columns: minmax(0, 1fr); padding-inline: 0.9rem }
-  .right { position: static }
+  .right { position: static; max-height: none }
 }

@@ -14,7 +14,12 @@ pub view BargainList() {
     <section id="bargains" aria-labelledby="bargains-title">
       <header>
         <h2 id="bargains-title">"Strike a bargain"</h2>
-        <span class="muted">"The gentlest come first."</span>
+        <span class="muted">
+          "The gentlest come first."
+          if state.bargains.any(offer => reaches_goal(offer)) {
+            " A solid tile gets you to {state.goal} or more."
+          }
+        </span>
       </header>
       <ol>
         for offer in state.bargains key offer.to { <BargainRow offer={offer}/> }
@@ -23,14 +28,16 @@ pub view BargainList() {
   }
 }
 
+fn reaches_goal(offer: Bargain) -> Bool { state.matches.size + offer.added.size >= state.goal }
+
 view BargainRow(offer: Bargain) {
   live sentence = bargain_text(offer.from, offer.to)
-  live is_open = preview.opened == offer
+  live is_open = preview.opened is some(opened) and opened == offer
 
   <li
     class="bargain"
-    class.enough={state.matches.size + offer.added.size >= state.goal}
-    class.shown={preview.bargain == offer}
+    class.enough={reaches_goal(offer)}
+    class.shown={preview.bargain?.to == offer.to}
     on.pointerenter={preview.point_at(offer)}
     on.pointerleave={preview.point_at(none)}
     on.focusin={preview.point_at(offer)}

@@ -63,6 +63,8 @@ test "bargains stop when there are enough homes, and come back for a higher goal
   expect verdict(tab) == "3 homes match." and bargains(tab).is_empty()
   tab.click("10 homes")
   expect tab.texts(css(".gain")).has("+7 homes")
+  gains = tab.texts(css(".gain strong"))
+  expect tab.texts(css(".enough strong")) == gains.filter(gain => (gain.to_int() else 0) >= 7)
 }
 
 test "a double click accepts one bargain, and doesn't press what moves under the pointer" {

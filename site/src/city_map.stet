@@ -24,8 +24,7 @@ pub view CityMap() {
         <svg
           id="map"
           viewBox="0 0 {map_size} {map_size}"
-          role="img"
-          aria-label="Where the homes are"
+          role="presentation"
           on.click={pick(event)}
         >
           <Geography/>

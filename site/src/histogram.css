@@ -1,4 +1,4 @@
-svg { display: block; width: 100%; height: 1.5rem; margin-bottom: -0.7rem; padding-inline: 4px }
+svg { display: block; width: 100%; height: 1.5rem; margin-block: 0.2rem -0.7rem; padding-inline: 4px }
 path { stroke-width: 0.82 }
 .all { stroke: var(--faint) }
 .offered { stroke: var(--offer) }

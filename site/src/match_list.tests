@@ -1,4 +1,4 @@
-import test_tabs { css, open_tab }
+import test_tabs { becomes_true, css, open_tab }
 import ./listings { listings }
 import ./reading { matches, test_day, verdict }
 
@@ -37,4 +37,13 @@ test "a card gives its home's facts, and the list can be put in another order" {
     == ["$1,690", "2 bedrooms", "960 sq ft", "25 min", "Cats OK", "Mar 6"]
   tab.type("Order", "Largest first")
   expect matches(tab) == ["440 Garnet St", "310 Baker Ave", "220 Willow Row"]
+}
+
+test "matches that are below the bargains can be jumped to" {
+  tab = open_tab("/")
+  tab.resize(1440, 600)
+  tab.type("Rent", "2000")
+  expect tab.bounding_box(css("#matches")).y > 600.0
+  tab.click("Jump to your matches ↓")
+  expect becomes_true(2s, () => tab.bounding_box(css("#matches")).y < 350.0)
 }

@@ -7,6 +7,10 @@ const goals: List<Goal> = [1, 3, 5, 10, 20]
 pub view Verdict() {
   <div class="verdict">
     <h1 id="verdict" tabindex="-1" aria-live="polite">{headline(state.matches.size)}</h1>
+    // The bargains push the matches out of sight.
+    if not state.matches.is_empty() and not state.bargains.is_empty() {
+      <button class="link" on.click={Window.scroll_to("matches")}>"Jump to your matches ↓"</button>
+    }
     <div class="goal">
       <span id="goal-label" class="muted">"Homes you’d like to choose from"</span>
       <div class="segmented" role="group" aria-labelledby="goal-label">

@@ -10,7 +10,7 @@
 header { grid-column: 1 / -1; padding: 0.9rem 1rem 0.7rem }
 header p { font-size: 0.85rem }
 
-.wish { display: grid; align-content: start; gap: 0.2rem; padding: 0.6rem 1rem; border-top: 1px solid var(--border) }
+.wish { display: grid; align-content: start; gap: 0.2rem; padding: 0.6rem 1rem 0.4rem; border-top: 1px solid var(--border) }
 .wish.locked { background: color-mix(in srgb, var(--have) 7%, transparent) }
 
 .top { display: flex; align-items: center; gap: 0.5rem }
@@ -26,4 +26,4 @@ small { color: var(--muted-foreground); font-size: 0.75rem; font-weight: 400 }
 .lock { color: var(--muted-foreground) }
 .lock[aria-pressed="true"] { background: var(--primary); color: var(--primary-foreground) }
 
-select { min-height: 2rem; padding-block: 0; font-size: 0.85rem }
+select { margin-bottom: 0.3rem; min-height: 2rem; padding-block: 0; font-size: 0.85rem }
