@@ -48,6 +48,16 @@ pub fn Bargain.within(limits: Terms, wishes: Terms, homes: [Home]) -> Bargain {
   Bargain { from: wishes, to: needed, added }
 }
 
+// Nobody gives up more than they have to: any other way to bring back a tight bargain's homes,
+// whether it's listed or not, asks at least as much on every wish.
+pub proof fn asks_the_least(bargain: Bargain, other: Terms) {
+  require is_tight(bargain) and other.admits(bargain.from)
+  require every home in bargain.added { other.admits(home.terms) }
+  claim every wish: Wish {
+    bargain.from.gap(bargain.to, wish) <= bargain.from.gap(other, wish)
+  }
+}
+
 proof fn counts_add_up(homes: [Home], from: Terms, to: Terms) {
   require to.admits(from)
   claim matching(homes, to).size

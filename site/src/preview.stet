@@ -17,6 +17,6 @@ pub fn toggle(offer: Bargain) {
   @opened = if @opened == offer { none } else { offer }
 }
 
-pub fn point_at(offer: Bargain?) { @pointed = offer }
+pub fn point_at(take offer: Bargain?) { @pointed = offer }
 
 pub fn point_at_home(id: Int?) { @home_id = id }

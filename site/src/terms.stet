@@ -84,6 +84,8 @@ pub fn Terms.loosened_for(self, other: Terms) -> Terms {
 
 // Whether these wishes could admit the other terms without loosening any that are `held`.
 pub fn Terms.can_reach(self, other: Terms, held: [Wish]) -> Bool {
+  claim result == every wish in held { @loosened_for(other).at(wish) == @at(wish) }
+
   held.all(wish => @gap(other, wish) <= 0)
 }
 
