@@ -35,6 +35,8 @@ pub fn Bargain.within(limits: Terms, wishes: Terms, homes: [Home]) -> Bargain {
   for at, home in added {
     invariant limits.admits(needed) and needed.admits(wishes)
     invariant every earlier in added[..at] { needed.admits(earlier.terms) }
+
+    // A wish only ever moves to an amount that one of the homes has.
     invariant is_tight(Bargain { from: wishes, to: needed, added })
 
     needed = needed.loosened_for(home.terms)

@@ -39,6 +39,12 @@ pub fn offers(homes: [Home], wishes: Terms, locks: [Wish], goal: Size) -> List<B
   }
 
   listed.sort_by(offer => strain(wishes, offer.to))
+  prove every offer in listed {
+    every other in listed { not undercuts(other, offer) }
+  } by {
+    tight_is_not_undercut(other, offer)
+  }
+
   listed
 }
 
@@ -67,4 +73,11 @@ spec fn undercuts(rival: Bargain, offer: Bargain) -> Bool {
     and (every wish: Wish {
       rival.from.gap(rival.to, wish) <= offer.from.gap(offer.to, wish)
     })
+}
+
+// If the rival asked less on some wish, it would lose the home that needs all of that concession.
+proof fn tight_is_not_undercut(rival: Bargain, offer: Bargain) {
+  require is_tight(offer) and rival.from == offer.from and rival.to.admits(rival.from)
+  require every home in rival.added { rival.to.admits(home.terms) }
+  claim not undercuts(rival, offer)
 }
