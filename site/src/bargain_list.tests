@@ -40,7 +40,7 @@ test "bargains pile up and move the sliders, and Undo spares what was set by han
   tab.click("Accept: {dearer_and_farther}")
   expect tab.value("Rent") == "1530" and tab.value("Commute") == "30"
   tab.click("Accept: {bargains(tab)[0]}")
-  expect deals(tab).size == 2
+  expect deals(tab).size == 2 and tab.texts(css("#deals li:last-child button")) == ["Undo"]
   tab.click("Undo")
   tab.type("Rent", "1400")
   tab.click("Lock rent")

@@ -18,6 +18,7 @@ test "pointing at a bargain shows its home and its commute, and accepting it kee
 
   tab.click("Accept: Pay $30 more and commute 5 minutes longer")
   tab.hover(css("#matches .home"))
+  expect tab.is_visible("Within 30 min")
   expect tab.count(css(".pin.offered")) == 0 and tab.attribute(css("circle.ring"), "r") == "200"
   expect center(tab, ".pin.match") == "120,300" and center(tab, ".halo") == "120,300"
 }

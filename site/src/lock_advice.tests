@@ -33,3 +33,25 @@ test "locks that leave too few homes still get bargains for those" {
     == "brings {cheap.size - possible} homes within reach"
   expect tab.texts(css(".gain")).last() == "+{possible} homes"
 }
+
+test "there's no advice when the locks leave just enough homes" {
+  tab = open_tab("/")
+  tab.type("Rent", "2000")
+  for wish in ["rent", "bedrooms", "floor area", "commute", "moving date"] {
+    tab.click("Lock {wish}")
+  }
+
+  expect tab.is_visible("Your locks leave only 3 homes")
+  tab.click("3 homes")
+  expect tab.count(css("#advice")) == 0
+}
+
+test "a double click doesn't also unlock the wish that moves under the pointer" {
+  tab = open_tab("/")
+  tab.type("Rent", "600")
+  for wish in ["rent", "bedrooms", "floor area"] { tab.click("Lock {wish}") }
+  place = tab.bounding_box("Unlock bedrooms")
+  tab.double_click("Unlock bedrooms")
+  expect tab.is_enabled("Bedrooms") and tab.is_disabled("Floor area")
+  expect tab.bounding_box("Unlock floor area").overlaps(place)
+}

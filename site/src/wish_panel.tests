@@ -43,3 +43,11 @@ test "a typed amount is kept on the scale, and nonsense is turned down" {
     expect tab.value("Rent in $/mo") == kept and tab.value("Rent") == kept
   }
 }
+
+test "an amount that's typed and then locked at once is kept" {
+  tab = open_tab("/")
+  tab.type("Rent in $/mo", "1234")
+  tab.click("Lock rent")
+  tab.reload()
+  expect tab.value("Rent in $/mo") == "1234" and tab.is_disabled("Rent")
+}
