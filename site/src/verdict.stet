@@ -37,13 +37,11 @@ fn headline(count: Int) -> Text {
   }
 }
 
-// A button that changes the verdict and then goes away, so it hands the focus to the verdict. It
-// ignores the second half of a double click, which would land on whatever has taken its place.
+// A button that changes the verdict and then goes away, so it hands the focus to the verdict.
 pub view DecidingButton(on.decide, children: view(), ...button) {
   <button
     ...
     on.click={
-      if event.click_count > 1 { return }
       on.decide()
       Window.focus("verdict")
     }
