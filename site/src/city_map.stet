@@ -42,7 +42,8 @@ pub view CityMap() {
       <div id="picked"><HomeCards homes={[state.homes[id]]}/></div>
     } else {
       <p class="muted">
-        "Point at a bargain to light up its homes, or pick any dot to see that listing."
+        if not state.bargains.is_empty() { "Point at a bargain to light up its homes. " }
+        "Pick any dot to see that listing."
       </p>
     }
   </section>

@@ -1,4 +1,4 @@
-.homes { display: grid; grid-template-columns: repeat(auto-fill, minmax(min(15rem, 100%), 1fr)); gap: 0.75rem }
+.homes { display: grid; grid-template-columns: repeat(auto-fill, minmax(min(14rem, 100%), 1fr)); gap: 0.75rem }
 
 .home { background: var(--card); border: 1px solid var(--border); border-radius: 12px; overflow: hidden }
 .home :global(.facade) { display: block; width: 100%; aspect-ratio: 200 / 90 }
