@@ -21,10 +21,22 @@ pub type Search {
   claim every later in 0..@deals.size {
     every earlier in 0..later { @deals[later].from.admits(@deals[earlier].from) }
   }
+  // No method loosens a locked wish, and only one changes the locks, even if more are added later.
+  claim every method {
+    every wish in old @locks { (old @wishes).gap(@wishes, wish) <= 0 }
+  }
+  claim every method except [toggle_lock] { @locks == old @locks }
+  claim every method {
+    if lead_to(old @deals, old @wishes) { lead_to(@deals, @wishes) }
+  }
 
 pub Search is Json
 
-pub fn Search.new(wishes: Terms, locks: [Wish]) -> Search { Search { wishes, locks, deals: [] } }
+pub fn Search.new(wishes: Terms, locks: [Wish]) -> Search {
+  claim result.wishes == wishes and result.locks == locks and result.deals.is_empty()
+
+  Search { wishes, locks, deals: [] }
+}
 
 // Every wish that was locked is still locked, and is exactly as it was.
 spec fn keeps_locks(earlier: Search, later: Search) -> Bool {
@@ -32,8 +44,15 @@ spec fn keeps_locks(earlier: Search, later: Search) -> Bool {
     and every wish in earlier.locks { later.wishes.at(wish) == earlier.wishes.at(wish) }
 }
 
+// Each deal ends where the next begins, and the latest ends at the wishes. So Undo takes back just
+// what its deal is shown to concede.
+spec fn lead_to(deals: [Deal], wishes: Terms) -> Bool {
+  last = deals.last() else return true
+  last.to == wishes and lead_to(deals[..deals.size - 1], last.from)
+}
+
 pub fn Search.toggle_lock(edit self, wish: Wish) {
-  claim @wishes == old @wishes
+  claim @wishes == old @wishes and @deals == old @deals
   claim every other: Wish {
     (@locks.has(other) != (old @locks).has(other)) == (other == wish)
   }
@@ -46,20 +65,59 @@ pub fn Search.toggle_lock(edit self, wish: Wish) {
 pub fn Search.set(edit self, wish: Wish, amount: i32) {
   claim keeps_locks(old self, self)
   claim @locks.has(wish) or @wishes.at(wish) == amount
+  claim every other: Wish { other == wish or @wishes.at(other) == old @wishes.at(other) }
+  claim if old @locks.has(wish) or old @wishes.at(wish) == amount {
+    identical(self, old self)
+  } else {
+    @deals == deals_left(old @deals, wish, amount)
+  }
+
+  // However far back Undo goes, it won't take away what was just set.
+  claim @wishes == old @wishes or every deal in @deals { deal.from.at(wish) == amount }
 
   if @locks.has(wish) or @wishes.at(wish) == amount { return }
   @wishes.set(wish, amount)
-  for edit deal in @deals {
+  for at, edit deal in @deals {
+    invariant every done in 0..at { @deals[done] == overruled((old @deals)[done], wish, amount) }
+
     deal.from.set(wish, amount)
     deal.to.set(wish, amount)
   }
 
+  prove @deals == (old @deals).map(deal => overruled(deal, wish, amount))
   @deals.retain(deal => deal.from != deal.to)
+  proof deals_left_lead_on(old @deals, old @wishes, wish, amount)
+}
+
+// Each deal keeps its place and its other concessions, and is only dropped if it has none.
+spec fn deals_left(deals: [Deal], wish: Wish, amount: i32) -> [Deal] {
+  deals.map(deal => overruled(deal, wish, amount)).filter(deal => deal.from != deal.to)
+}
+
+spec fn overruled(deal: Deal, wish: Wish, amount: i32) -> Deal {
+  Deal { from: replaced(deal.from, wish, amount), to: replaced(deal.to, wish, amount) }
+}
+
+spec fn replaced(terms: Terms, wish: Wish, amount: i32) -> Terms {
+  var changed = terms
+  changed.set(wish, amount)
+  changed
+}
+
+proof fn deals_left_lead_on(deals: [Deal], wishes: Terms, wish: Wish, amount: i32) {
+  claim if lead_to(deals, wishes) {
+    lead_to(deals_left(deals, wish, amount), replaced(wishes, wish, amount))
+  }
+
+  if deals.last() is some(last) {
+    deals_left_lead_on(deals[..deals.size - 1], last.from, wish, amount)
+  }
 }
 
 // Returns false for a bargain that's out of date, because a wish has since been changed or locked.
 pub fn Search.accept(edit self, offer: Bargain) -> Bool {
   claim keeps_locks(old self, self)
+  claim if result { offer.from == old @wishes }
   claim if result { @wishes == offer.to } else { identical(self, old self) }
   claim if result {
     @deals == old @deals + [Deal { from: old @wishes, to: offer.to }]
@@ -79,6 +137,8 @@ pub fn Search.undo(edit self) {
   claim every wish: Wish { (old @wishes).gap(@wishes, wish) <= 0 }
   claim if (old @deals).last() is some(last) {
     @wishes == last.from and @deals + [last] == old @deals
+  } else {
+    identical(self, old self)
   }
 
   deal = @deals.pop() else return
