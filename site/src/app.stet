@@ -6,9 +6,38 @@ import ./example_picker { ExamplePicker }
 import ./listings { home_count }
 import ./lock_advice { LockAdvice }
 import ./match_list { MatchList }
+import ./search { Search }
+import ./state
 import ./verdict { Verdict }
 import ./wish_drawer { WishDrawer }
 import ./wish_panel { WishPanel }
+
+// These claims cover every control, including any that's added later. None loosens a locked wish.
+claim before state.note_change(earlier, later) {
+  every wish in earlier.locks { earlier.wishes.gap(later.wishes, wish) <= 0 }
+}
+
+// None changes a lock, a wish or a deal in passing, as it could by putting in another search.
+claim before state.note_change(earlier, later) {
+  later.locks == earlier.locks or Search.toggle_lock called
+}
+
+claim before state.note_change(earlier, later) {
+  (later.wishes == earlier.wishes and later.deals == earlier.deals)
+    or Search.set called
+    or Search.accept called
+    or Search.undo called
+}
+
+// Each of those changes is only made by the controls that are meant for it.
+claim never uses Search.toggle_lock except [wish_panel.LockButton, lock_advice.UnlockButton]
+claim never uses Search.set except [wish_panel.Slider, wish_panel.Amount]
+claim never uses Search.accept except [bargain_list.AcceptButton]
+claim never uses Search.undo except [DealList]
+claim never uses state.start_as except [example_picker.start_over]
+
+// There's no other way to save a search.
+claim never uses Storage.set except [state.change, state.start_as]
 
 view Page() {
   <div class="page">

@@ -66,19 +66,23 @@ view BargainRow(offer: Bargain) {
         "Preview"
         <Icon name={if @is_open { icons.chevron_up } else { icons.chevron_down }}/>
       </button>
-      <DecidingButton
-        class="accept"
-        aria-label="Accept: {@sentence}"
-        on.decide={
-          preview.point_at(none)
-          state.accept(offer)
-        }
-      >
-        "Accept"
-      </DecidingButton>
+      <AcceptButton offer={offer} sentence={@sentence}/>
     </div>
     if @is_open { <div class="added"><HomeCards homes={offer.added}/></div> }
   </li>
+}
+
+view AcceptButton(offer: Bargain, sentence: Str) {
+  <DecidingButton
+    class="accept"
+    aria-label="Accept: {sentence}"
+    on.decide={
+      preview.point_at(none)
+      state.accept(offer)
+    }
+  >
+    "Accept"
+  </DecidingButton>
 }
 
 view Changes(offer: Bargain) {

@@ -26,9 +26,7 @@ pub view LockAdvice() {
         for wish in Wish.all if @locks.has(wish) {
           gain = count_possible(@locks.filter(other => other != wish)) - @possible
           <li>
-            <DecidingButton class="small" on.decide={state.toggle_lock(wish)}>
-              <Icon name={icons.lock_open}/>"Unlock {wish.label.lower_ascii()}"
-            </DecidingButton>
+            <UnlockButton wish={wish}/>
             <span class.muted={gain == 0}>
               if gain == 0 {
                 "wouldn’t help by itself"
@@ -41,6 +39,12 @@ pub view LockAdvice() {
       </ul>
     </section>
   }
+}
+
+view UnlockButton(wish: Wish) {
+  <DecidingButton class="small" on.decide={state.toggle_lock(wish)}>
+    <Icon name={icons.lock_open}/>"Unlock {wish.label.lower_ascii()}"
+  </DecidingButton>
 }
 
 // How many homes would match if every other wish were given up.

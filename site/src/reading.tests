@@ -1,5 +1,6 @@
 // Helpers for the page tests.
 import test_tabs { BrowserTab, css }
+import ./terms { Wish }
 
 // A test's clock starts on March 1, 2027.
 pub const test_day: i32 = 20_878
@@ -10,3 +11,9 @@ pub fn matches(tab: BrowserTab) -> List<Text> { tab.texts(css("#matches h3")) }
 pub fn bargains(tab: BrowserTab) -> List<Text> { tab.texts(css(".bargain .ask h3")) }
 
 pub fn deals(tab: BrowserTab) -> List<Text> { tab.texts(css("#deals p")) }
+
+pub fn locks(tab: BrowserTab) -> List<Wish> {
+  Wish.all.filter(wish => tab.attribute(lock_button(wish), "aria-pressed") == "true")
+}
+
+pub fn lock_button(wish: Wish) -> Text { "Lock {wish.label.lower_ascii()}" }

@@ -7,8 +7,9 @@ import ./city { Workplace }
 import ./home { matching }
 import ./listings { listings }
 import ./offers { offers }
-import ./renter { Example, Goal }
+import ./renter { Example, Goal, Renter }
 import ./scale { Scale }
+import ./search { Search }
 import ./terms { Wish }
 
 pub var today = local_day(Clock.now())
@@ -32,20 +33,32 @@ fn local_day(now: Moment) -> i32 {
   i32((locale.local_date(now) else time.date(now)).day_number())
 }
 
-pub fn set_wish(wish: Wish, amount: Int) {
-  on_scale = Scale.for_wish(wish, @today).clamp(amount)
-  @saved.change(it => it.search.set(wish, on_scale))
+// Every change but "Start as" goes through here, so the claims in app.stet cover them all.
+fn change(make_change: pure fn(edit Renter)) {
+  @saved.change(it => {
+    earlier = copy it.search
+    make_change(edit it)
+    note_change(earlier, it.search)
+  })
 }
 
-pub fn toggle_lock(wish: Wish) { @saved.change(it => it.search.toggle_lock(wish)) }
+// This does nothing but show those claims the search before and after a change.
+fn note_change(_: Search, _: Search) {}
+
+pub fn set_wish(wish: Wish, amount: Int) {
+  on_scale = Scale.for_wish(wish, @today).clamp(amount)
+  change(it => it.search.set(wish, on_scale))
+}
+
+pub fn toggle_lock(wish: Wish) { change(it => it.search.toggle_lock(wish)) }
 
 // If the bargain is out of date, nothing changes, and the list is about to show the current ones.
-pub fn accept(offer: Bargain) { _ = @saved.change(it => it.search.accept(offer)) }
+pub fn accept(offer: Bargain) { change(it => _ = it.search.accept(offer)) }
 
-pub fn undo() { @saved.change(it => it.search.undo()) }
+pub fn undo() { change(it => it.search.undo()) }
 
-pub fn set_workplace(chosen: Workplace) { @saved.change(it => it.workplace = chosen) }
+pub fn set_workplace(chosen: Workplace) { change(it => it.workplace = chosen) }
 
-pub fn set_goal(count: Goal) { @saved.change(it => it.goal = count) }
+pub fn set_goal(count: Goal) { change(it => it.goal = count) }
 
 pub fn start_as(chosen: Example) { @saved.set(chosen.renter(@today)) }

@@ -35,29 +35,37 @@ view WishControl(wish: Wish) {
         }
       </span>
       <Amount wish={wish} amount={@amount} is_locked={@is_locked}/>
-      <button
-        class="lock icon ghost"
-        aria-label="Lock {wish.label.lower_ascii()}"
-        aria-pressed={@is_locked}
-        on.click={state.toggle_lock(wish)}
-      >
-        <Icon name={if @is_locked { icons.lock } else { icons.lock_open }}/>
-      </button>
+      <LockButton wish={wish} is_locked={@is_locked}/>
     </div>
     <Histogram wish={wish} scale={@scale}/>
-    <input
-      type="range"
-      aria-label={wish.label}
-      aria-valuetext={amount_text(wish, @amount)}
-      min={@scale.low}
-      max={@scale.high}
-      step={@scale.step}
-      disabled={@is_locked}
-      value={@amount}
-      on.input={state.set_wish(wish, value)}
-    />
+    <Slider wish={wish} scale={@scale} amount={@amount} is_locked={@is_locked}/>
     if wish == :commute { <WorkplaceChoice/> }
   </div>
+}
+
+view LockButton(wish: Wish, is_locked: Bool) {
+  <button
+    class="lock icon ghost"
+    aria-label="Lock {wish.label.lower_ascii()}"
+    aria-pressed={is_locked}
+    on.click={state.toggle_lock(wish)}
+  >
+    <Icon name={if is_locked { icons.lock } else { icons.lock_open }}/>
+  </button>
+}
+
+view Slider(wish: Wish, scale: Scale, amount: Int, is_locked: Bool) {
+  <input
+    type="range"
+    aria-label={wish.label}
+    aria-valuetext={amount_text(wish, amount)}
+    min={scale.low}
+    max={scale.high}
+    step={scale.step}
+    disabled={is_locked}
+    value={amount}
+    on.input={state.set_wish(wish, value)}
+  />
 }
 
 table limit_words(wish: Wish) -> Str {

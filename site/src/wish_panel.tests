@@ -1,4 +1,5 @@
 import test_tabs { css, open_tab }
+import ./reading { deals, lock_button, locks }
 
 with test_tabs
 
@@ -50,4 +51,33 @@ test "an amount that's typed and then locked at once is kept" {
   tab.click("Lock rent")
   tab.reload()
   expect tab.value("Rent in $/mo") == "1234" and tab.is_disabled("Rent")
+}
+
+test "each lock holds just its own wish, and leaves the deals to be undone" {
+  tab = open_tab("/")
+  tab.click("Accept: Take 50 sq ft less")
+  tab.click("Lock pets")
+  screen = tab.screen()
+  for wish in Wish.all {
+    tab.click(lock_button(wish))
+    expect locks(tab) == [wish] and Wish.all.filter(it => tab.is_disabled(it.label)) == [wish]
+    tab.click(lock_button(wish))
+    expect locks(tab).is_empty() and tab.screen() == screen
+  }
+
+  tab.click("Undo")
+  expect tab.value("Floor area") == "850"
+}
+
+test "a new goal and a new workplace keep each other, the locks and the deals" {
+  tab = open_tab("/")
+  tab.click("Accept: Commute 14 minutes longer")
+  tab.click("Lock commute")
+  tab.click("10 homes")
+  tab.type("Workplace", "To the harbor")
+  expect tab.attribute("10 homes", "aria-pressed") == "true"
+  tab.click("3 homes")
+  expect tab.value("Workplace") == "harbor"
+  expect locks(tab) == [:commute, :pets] and tab.value("Commute") == "39"
+  expect deals(tab) == ["Agreed: Commute 14 minutes longer"]
 }
