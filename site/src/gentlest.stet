@@ -18,10 +18,23 @@ pub const dollars_per_wish = 30
 
 // How hard it is for a renter to go from their wishes to these limits.
 pub fn strain(wishes: Terms, limits: Terms) -> Int {
+  // These are the rates that README.md gives.
+  claim result
+    == worth(limits.rent - wishes.rent, 1)
+      + worth(wishes.rooms - limits.rooms, 300)
+      + worth(wishes.area - limits.area, 1)
+      + worth(limits.commute - wishes.commute, 10)
+      + worth(wishes.pets - limits.pets, 250)
+      + worth(limits.move_in - wishes.move_in, 5)
+
   Wish.all.sum(wish => {
     gap = wishes.gap(limits, wish)
     if gap > 0 { dollars_per_wish + gap * dollars_per_unit(wish) } else { 0 }
   })
+}
+
+spec fn worth(given_up: Int, rate: Int) -> Int {
+  if given_up > 0 { 30 + given_up * rate } else { 0 }
 }
 
 // Up to `most` different ways to admit `count` of the homes, gentlest first. Each after the first

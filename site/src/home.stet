@@ -13,5 +13,15 @@ pub data Home {
 
 // The homes that meet every wish.
 pub fn matching(homes: [Home], wishes: Terms) -> List<Home> {
+  // Most other claims count on this one, so it spells out each wish.
+  claim result == homes.filter(home => {
+    home.terms.rent <= wishes.rent
+      and home.terms.rooms >= wishes.rooms
+      and home.terms.area >= wishes.area
+      and home.terms.commute <= wishes.commute
+      and home.terms.pets >= wishes.pets
+      and home.terms.move_in <= wishes.move_in
+  })
+
   homes.filter(home => wishes.admits(home.terms))
 }

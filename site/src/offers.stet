@@ -8,6 +8,9 @@ const bargains_per_size = 3
 
 // The homes that don't match, but that some bargain could bring back.
 pub fn within_reach(homes: [Home], wishes: Terms, locks: [Wish]) -> List<Home> {
+  claim result.size + matching(homes, wishes).size
+    == homes.count(home => locks.all(wish => wishes.gap(home.terms, wish) <= 0))
+
   homes.filter(home => not wishes.admits(home.terms) and wishes.can_reach(home.terms, locks))
 }
 

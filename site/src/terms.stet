@@ -91,5 +91,7 @@ pub fn Terms.can_reach(self, other: Terms, held: [Wish]) -> Bool {
 
 // The wishes that the other terms fall short of.
 pub fn Terms.unmet_by(self, other: Terms) -> List<Wish> {
+  claim every wish: Wish { result.has(wish) == (@gap(other, wish) > 0) }
+
   Wish.all.filter(wish => @gap(other, wish) > 0)
 }
