@@ -33,6 +33,7 @@ pub fn Bargain.within(limits: Terms, wishes: Terms, homes: [Home]) -> Bargain {
   added = homes.filter(home => is_added(home, wishes, limits))
   var needed = wishes
   for at, home in added {
+    // What's needed lies between the wishes and the limits, and admits each home so far.
     invariant limits.admits(needed) and needed.admits(wishes)
     invariant every earlier in added[..at] { needed.admits(earlier.terms) }
 
