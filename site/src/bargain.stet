@@ -28,6 +28,7 @@ pub fn Bargain.within(limits: Terms, wishes: Terms, homes: [Home]) -> Bargain {
   proved require limits.admits(wishes)
   claim result.from == wishes and limits.admits(result.to)
   claim is_honest(result, homes) and is_tight(result)
+  claim matching(homes, result.to) == matching(homes, limits)
   claim result.added.is_empty() == not homes.any(home => is_added(home, wishes, limits))
 
   added = homes.filter(home => is_added(home, wishes, limits))
@@ -47,6 +48,7 @@ pub fn Bargain.within(limits: Terms, wishes: Terms, homes: [Home]) -> Bargain {
     is_added(home, wishes, needed) == is_added(home, wishes, limits)
   }
 
+  proof filter_same(homes, home => needed.admits(home.terms), home => limits.admits(home.terms))
   proof counts_add_up(homes, wishes, needed)
   Bargain { from: wishes, to: needed, added }
 }

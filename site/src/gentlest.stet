@@ -1,5 +1,5 @@
-// The search for the gentlest way to admit some homes. It only proposes limits: offers.stet turns
-// them into bargains, and its proofs don't rely on anything here.
+// The search for the gentlest way to admit some homes. It only proposes limits, which offers.stet
+// turns into bargains.
 import ./terms { Terms, Wish }
 
 part proofs/gentlest
@@ -48,10 +48,21 @@ pub fn alternatives(
   count: Int,
   most: Int,
 ) -> List<Terms> {
+  claim result.is_empty() == (homes.count(home => wishes.can_reach(home, locks)) < count)
+  claim result.is_empty() or is_gentlest(result[0], wishes, homes, locks, count)
+  claim result.size <= max(most, 1)
+
   first = gentlest_limits(wishes, homes, locks, count) else return []
   var found = List<Terms>()
   var waiting: List<(Terms, List<Wish>)> = [(first, locks)]
   while waiting.pop() is some((limits, held)) {
+    invariant found.size < max(most, 1)
+    invariant if found.is_empty() {
+      waiting.size == 1 and waiting[0].0 == first
+    } else {
+      found[0] == first
+    }
+
     if not found.has(limits) { found.push(limits) }
     if found.size >= most { break }
     for spared in wishes.unmet_by(limits) {

@@ -1,8 +1,10 @@
 // Which bargains the page lists. The brief's rules about bargains are claimed here.
 import ./bargain { Bargain, is_honest, is_tight }
-import ./gentlest { alternatives, strain }
+import ./gentlest { admitted, alternatives, is_gentlest, is_way, looser_is_harder, spares, strain }
 import ./home { Home, matching }
 import ./terms { Terms, Wish }
+
+part proofs/offers
 
 const bargains_per_size = 3
 
@@ -25,14 +27,28 @@ pub fn offers(homes: [Home], wishes: Terms, locks: [Wish], goal: Size) -> List<B
   claim result.is_empty()
     == (matching(homes, wishes).size >= goal or within_reach(homes, wishes, locks).is_empty())
 
+  // The first is the smallest concession that adds a home. Another, or the same one, is the
+  // smallest that reaches the goal, or gets as near as the locks allow.
+  spec now = matching(homes, wishes).size
+  spec target = min(goal, now + within_reach(homes, wishes, locks).size)
+  claim result.is_empty() or is_smallest(result[0], homes, locks, now + 1)
+  claim result.is_empty() or any offer in result { is_smallest(offer, homes, locks, target) }
+
+  // The list is short and in order, and has no bargain twice.
+  claim result.size <= 7 and is_gentlest_first(result, wishes) and are_distinct(result)
+
   missing = goal - matching(homes, wishes).size
   if missing <= 0 { return [] }
   reachable = within_reach(homes, wishes, locks)
   nearest = reachable.min_by(home => strain(wishes, home.terms)) else return []
 
   var listed: List<Bargain> = [Bargain.within(wishes.loosened_for(nearest.terms), wishes, homes)]
-  for limits in proposals(reachable, wishes, locks, missing) {
+  proof all_are_reachable(homes, wishes, locks)
+  proposed = proposals(reachable.map(home => home.terms), wishes, locks, missing)
+  for at, limits in proposed {
     invariant every offer in listed { is_fair(offer, homes, wishes, locks) }
+    invariant 1 <= listed.size <= at + 1 and are_distinct(listed)
+    invariant every done in proposed[..at] { is_covered(done, listed, homes, wishes, locks) }
 
     if not limits.admits(wishes) or not wishes.can_reach(limits, locks) { continue }
     offer = Bargain.within(limits, wishes, homes)
@@ -41,20 +57,34 @@ pub fn offers(homes: [Home], wishes: Terms, locks: [Wish], goal: Size) -> List<B
     }
   }
 
-  listed.sort_by(offer => strain(wishes, offer.to))
-  prove every offer in listed {
-    every other in listed { not undercuts(other, offer) }
-  } by {
-    tight_is_not_undercut(other, offer)
-  }
-
+  proof gentlest_is_listed(proposed, listed, homes, wishes, locks, 1)
+  proof gentlest_is_listed(proposed, listed, homes, wishes, locks, min(missing, reachable.size))
+  sort_gentlest_first(edit listed, wishes)
+  prove every offer in listed { is_fair(offer, homes, wishes, locks) }
+  proof first_is_smallest(listed, homes, wishes, locks)
+  proof none_is_undercut(listed, homes, wishes, locks)
   listed
+}
+
+fn sort_gentlest_first(edit listed: List<Bargain>, wishes: Terms) {
+  claim is_permutation(listed, old listed)
+  claim is_gentlest_first(listed, wishes)
+  claim if are_distinct(old listed) { are_distinct(listed) }
+
+  listed.sort_by(offer => strain(wishes, offer.to))
 }
 
 // A few of the smallest steps there are, and a few ways to bring back all the homes that are
 // missing.
-fn proposals(reachable: [Home], wishes: Terms, locks: [Wish], missing: Int) -> List<Terms> {
-  homes = reachable.map(home => home.terms)
+fn proposals(homes: [Terms], wishes: Terms, locks: [Wish], missing: Int) -> List<Terms> {
+  proved require missing >= 1
+    and homes.count(home => wishes.can_reach(home, locks)) == homes.size >= 1
+  claim result.size <= 6
+  claim any limits in result { is_gentlest(limits, wishes, homes, locks, 1) }
+  claim any limits in result {
+    is_gentlest(limits, wishes, homes, locks, min(missing, homes.size))
+  }
+
   alternatives(wishes, homes, locks, 1, bargains_per_size)
     + alternatives(wishes, homes, locks, min(missing, homes.size), bargains_per_size)
 }
@@ -67,6 +97,34 @@ pub spec fn is_fair(offer: Bargain, homes: [Home], wishes: Terms, locks: [Wish])
     and every wish in locks { offer.to.at(wish) == wishes.at(wish) }
 }
 
+// The offer leaves `total` homes or more. No other way to loosen the unlocked wishes, listed or
+// not, does that with less strain.
+spec fn is_smallest(offer: Bargain, homes: [Home], locks: [Wish], total: Int) -> Bool {
+  opaque
+
+  matching(homes, offer.to).size >= total and every rival: Terms {
+    if rival.admits(offer.from)
+        and spares(rival, offer.from, locks)
+        and matching(homes, rival).size >= total {
+      strain(offer.from, offer.to) <= strain(offer.from, rival)
+    }
+  }
+}
+
+spec fn is_gentlest_first(listed: [Bargain], wishes: Terms) -> Bool {
+  every later in 0..listed.size {
+    every earlier in 0..later {
+      strain(wishes, listed[earlier].to) <= strain(wishes, listed[later].to)
+    }
+  }
+}
+
+spec fn are_distinct(listed: [Bargain]) -> Bool {
+  every later in 0..listed.size {
+    every earlier in 0..later { listed[earlier].to != listed[later].to }
+  }
+}
+
 // `rival` brings back the same homes, while asking less on some wish and no more on any.
 spec fn undercuts(rival: Bargain, offer: Bargain) -> Bool {
   rival.added == offer.added
@@ -76,11 +134,4 @@ spec fn undercuts(rival: Bargain, offer: Bargain) -> Bool {
     and (every wish: Wish {
       rival.from.gap(rival.to, wish) <= offer.from.gap(offer.to, wish)
     })
-}
-
-// If the rival asked less on some wish, it would lose the home that needs all of that concession.
-proof fn tight_is_not_undercut(rival: Bargain, offer: Bargain) {
-  require is_tight(offer) and rival.from == offer.from and rival.to.admits(rival.from)
-  require every home in rival.added { rival.to.admits(home.terms) }
-  claim not undercuts(rival, offer)
 }

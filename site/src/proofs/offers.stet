@@ -1,0 +1,131 @@
+// Why the listed bargains are the smallest, and why none of them undercuts another.
+part of offers
+
+spec fn reachable_terms(homes: [Home], wishes: Terms, locks: [Wish]) -> [Terms] {
+  within_reach(homes, wishes, locks).map(home => home.terms)
+}
+
+proof fn all_are_reachable(homes: [Home], wishes: Terms, locks: [Wish]) {
+  spec reachable = reachable_terms(homes, wishes, locks)
+  claim reachable.count(home => wishes.can_reach(home, locks)) == reachable.size
+
+  prove every home in reachable { wishes.can_reach(home, locks) }
+}
+
+// Every home that some limits add is within reach, if they respect the locks.
+proof fn adds_only_reachable(limits: Terms, homes: [Home], wishes: Terms, locks: [Wish]) {
+  require limits.admits(wishes) and spares(limits, wishes, locks)
+  claim matching(homes, limits).size
+    == matching(homes, wishes).size + admitted(reachable_terms(homes, wishes, locks), limits)
+
+  if homes.size > 0 {
+    adds_only_reachable(limits, homes[..homes.size - 1], wishes, locks)
+  }
+}
+
+// If the limits respect the locks and add a home, a listed bargain adds as many and asks no more.
+spec fn is_covered(
+  limits: Terms,
+  listed: [Bargain],
+  homes: [Home],
+  wishes: Terms,
+  locks: [Wish],
+) -> Bool {
+  if limits.admits(wishes)
+      and spares(limits, wishes, locks)
+      and matching(homes, limits).size > matching(homes, wishes).size {
+    any offer in listed {
+      limits.admits(offer.to) and matching(homes, offer.to).size == matching(homes, limits).size
+    }
+  }
+}
+
+proof fn gentlest_is_listed(
+  proposed: [Terms],
+  listed: [Bargain],
+  homes: [Home],
+  wishes: Terms,
+  locks: [Wish],
+  count: Int,
+) {
+  spec reachable = reachable_terms(homes, wishes, locks)
+
+  require count >= 1 and every offer in listed { offer.from == wishes }
+  require any limits in proposed { is_gentlest(limits, wishes, reachable, locks, count) }
+  require every limits in proposed { is_covered(limits, listed, homes, wishes, locks) }
+
+  claim any offer in listed {
+    is_smallest(offer, homes, locks, matching(homes, wishes).size + count)
+  }
+
+  if proposed.first_where(it => is_gentlest(it, wishes, reachable, locks, count)) is some(limits) {
+    adds_only_reachable(limits, homes, wishes, locks)
+    if listed.first_where(
+      it => limits.admits(it.to) and matching(homes, it.to).size == matching(homes, limits).size
+    ) is some(offer) {
+      gentlest_is_smallest(limits, offer, homes, locks, count)
+    }
+  }
+}
+
+proof fn gentlest_is_smallest(
+  limits: Terms,
+  offer: Bargain,
+  homes: [Home],
+  locks: [Wish],
+  count: Int,
+) {
+  spec total = matching(homes, offer.from).size + count
+
+  require is_gentlest(limits, offer.from, reachable_terms(homes, offer.from, locks), locks, count)
+  require limits.admits(offer.to) and matching(homes, offer.to).size >= total
+
+  claim is_smallest(offer, homes, locks, total)
+
+  looser_is_harder(offer.from, offer.to)
+  prove every rival: Terms {
+    if rival.admits(offer.from)
+        and spares(rival, offer.from, locks)
+        and matching(homes, rival).size >= total {
+      is_way(rival, offer.from, reachable_terms(homes, offer.from, locks), locks, count)
+    }
+  } by {
+    adds_only_reachable(rival, homes, offer.from, locks)
+  }
+
+  unfold is_smallest(offer, homes, locks, total)
+}
+
+// Every offer adds a home, so the gentlest of them is as small as any that's listed.
+proof fn first_is_smallest(listed: [Bargain], homes: [Home], wishes: Terms, locks: [Wish]) {
+  spec total = matching(homes, wishes).size + 1
+
+  require any offer in listed { is_smallest(offer, homes, locks, total) }
+  require every offer in listed {
+    is_fair(offer, homes, wishes, locks)
+      and strain(wishes, listed[0].to) <= strain(wishes, offer.to)
+  }
+
+  claim is_smallest(listed[0], homes, locks, total)
+
+  if listed.first_where(it => is_smallest(it, homes, locks, total)) is some(offer) {
+    unfold is_smallest(offer, homes, locks, total)
+    unfold is_smallest(listed[0], homes, locks, total)
+  }
+}
+
+proof fn none_is_undercut(listed: [Bargain], homes: [Home], wishes: Terms, locks: [Wish]) {
+  require every offer in listed { is_fair(offer, homes, wishes, locks) }
+  claim every offer in listed {
+    every other in listed { not undercuts(other, offer) }
+  } by {
+    tight_is_not_undercut(other, offer)
+  }
+}
+
+// If the rival asked less on some wish, it would lose the home that needs all of that concession.
+proof fn tight_is_not_undercut(rival: Bargain, offer: Bargain) {
+  require is_tight(offer) and rival.from == offer.from and rival.to.admits(rival.from)
+  require every home in rival.added { rival.to.admits(home.terms) }
+  claim not undercuts(rival, offer)
+}
