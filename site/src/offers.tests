@@ -1,4 +1,9 @@
+import random
+import ./city { Workplace }
+import ./listings { listings }
+import ./renter { Example, Goal }
 import ./samples { Nearby, homes_with, ids, wanted }
+import ./scale { Scale }
 
 const street = homes_with([
   Terms { ..wanted, rent: 1540, move_in: 107 },
@@ -36,4 +41,106 @@ test "asking one unit less on any wish loses a home" (nearby: List<Nearby>, lock
       expect offer.added.any(home => not less.admits(home.terms))
     }
   }
+}
+
+// The model from here on is written from README.md, and shares no code with the search.
+// This is what it costs to give way to a home on each wish, in Wish's order.
+fn costs(wishes: Terms, home: Terms) -> [Int; 6] {
+  [
+    cost(home.rent - wishes.rent, 1),
+    cost(wishes.rooms - home.rooms, 300),
+    cost(wishes.area - home.area, 1),
+    cost(home.commute - wishes.commute, 10),
+    cost(wishes.pets - home.pets, 250),
+    cost(home.move_in - wishes.move_in, 5),
+  ]
+}
+
+fn cost(shortfall: Int, rate: Int) -> Int {
+  if shortfall > 0 { 30 + shortfall * rate } else { 0 }
+}
+
+// Whether less than the budget can pay for `count` of the homes. It tries every amount that any of
+// them needs, on each wish from `at` on.
+fn can_afford(homes: [[Int; 6]], count: Int, budget: Int, at: Int = 0) -> Bool {
+  possible = homes.filter(home => home[at..].sum() < budget)
+  if possible.size < count { return false }
+  at == 6 or Set.of(possible.map(home => home[at])).into_list().any(spent => {
+    can_afford(possible.filter(home => home[at] <= spent), count, budget - spent, at: at + 1)
+  })
+}
+
+fn every_choice_of_wishes() -> List<List<Wish>> {
+  var choices: List<List<Wish>> = [[]]
+  for wish in Wish.all { choices += choices.map(choice => choice + [wish]) }
+  choices
+}
+
+// Whichever wishes a renter would rather spare, the gentlest way to do that is listed, unless three
+// that are no harder are. That goes for one more home, and for all those that are missing.
+fn expect_no_better_way(homes: [Home], wishes: Terms, locks: [Wish], goal: Goal) {
+  listed = offers(homes, wishes, locks, goal)
+  market = homes.map(home => costs(wishes, home.terms)).filter(home => spares_all(home, locks))
+  now = market.count(home => home.sum() == 0)
+  target = min(goal, market.size)
+  expect listed.is_empty() == (now >= target)
+  if now >= target { return }
+
+  for total in [now + 1, target] {
+    ways =
+      listed.filter(offer => now + offer.added.size >= total).map(offer => costs(wishes, offer.to))
+    for spared in every_choice_of_wishes() {
+      own = ways.first_where(way => spares_all(way, spared))?.sum() else Int.max_value()
+      third = ways.get(2)?.sum() else Int.max_value()
+      expect not can_afford(market.filter(home => spares_all(home, spared)), total, min(own, third))
+    }
+
+    // The model does find a way once it has enough to spend.
+    expect can_afford(market, total, ways[0].sum() + 1)
+  }
+}
+
+fn spares_all(way: [Int], wishes: [Wish]) -> Bool { wishes.all(wish => way[Int(wish)] == 0) }
+
+test "no better way is left out of a small market with many ties" (
+  nearby: List<Nearby>,
+  lock: Wish?,
+  goal: Goal,
+) {
+  expect_no_better_way(
+    homes_with(nearby.map(it => it.terms())),
+    wanted,
+    Wish.all.filter(wish => wish == lock),
+    goal,
+  )
+}
+
+test "no better way is left out of the whole city" {
+  set_time_limit(2m)
+  renter = Example.all[each(0..4)].renter(20_000)
+  homes = listings(renter.workplace, 20_000)
+  expect_no_better_way(homes, renter.search.wishes, renter.search.locks, each(5, 20))
+}
+
+test "no better way is left out with every slider at its strictest" {
+  set_time_limit(2m)
+  wishes = Terms { rent: 600, rooms: 4, area: 1600, commute: 5, pets: 3, move_in: 20_000 }
+  expect_no_better_way(listings(:harbor, 20_000), wishes, [], 20)
+}
+
+test "no better way is left out wherever the sliders are" (
+  seed: u32,
+  workplace: Workplace,
+  day: u16,
+  goal: Goal,
+) {
+  set_time_limit(2m)
+  var rng = random.new(seed), wishes = wanted, locks = List<Wish>()
+  for wish in Wish.all {
+    scale = Scale.for_wish(wish, day)
+    wishes.set(wish, scale.low + i32(rng.below(scale.high - scale.low + 1)))
+    if rng.below(5) == 0 { locks.push(wish) }
+  }
+
+  expect_no_better_way(listings(workplace, day), wishes, locks, goal)
 }
