@@ -1,5 +1,5 @@
 import test_tabs { css, open_tab }
-import ./reading { bargains, deals, matches, verdict }
+import ./reading { bargains, deals, matches, matches_on_every_page, verdict }
 
 with test_tabs
 
@@ -82,6 +82,28 @@ test "a preview shows the homes that accepting brings back, and changes nothing"
     tab.click("Accept: {sentence}")
     expect matches(tab).sorted() == previewed.sorted()
     expect tab.count(css(".added")) == 0
+    tab.click("Undo")
+  }
+}
+
+test "a large bargain previews and maps every home that it adds, and no other" {
+  set_time_limit(2m)
+  tab = open_tab("/")
+  tab.type("Rent", each("1500", "2000"))
+  tab.click("20 homes")
+  kept = matches(tab)
+  gains = tab.texts(css(".gain strong")).filter_map(text => text.to_int())
+  expect gains.any(gain => kept.size + gain >= 20)
+  for at, sentence in bargains(tab) {
+    tab.click("Preview: {sentence}")
+    previewed = tab.texts(css(".added h3"))
+    expect previewed.size == gains[at] and tab.count(css(".pin.offered")) == gains[at]
+
+    // If this stayed open, the next preview would close it and move another row under the pointer.
+    tab.click("Preview: {sentence}")
+    tab.click("Accept: {sentence}")
+    expect matches_on_every_page(tab).sorted() == (kept + previewed).sorted()
+    expect tab.count(css(".pin.match")) == kept.size + gains[at]
     tab.click("Undo")
   }
 }

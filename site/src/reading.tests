@@ -17,3 +17,14 @@ pub fn locks(tab: BrowserTab) -> List<Wish> {
 }
 
 pub fn lock_button(wish: Wish) -> Text { "Lock {wish.label.lower_ascii()}" }
+
+// Turns to each page of the matches, and stays on the last.
+pub fn matches_on_every_page(tab: BrowserTab) -> List<Text> {
+  var addresses = matches(tab)
+  while tab.is_visible("Next page") and not tab.is_disabled("Next page") {
+    tab.click("Next page")
+    addresses += matches(tab)
+  }
+
+  addresses
+}
