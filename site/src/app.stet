@@ -1,4 +1,5 @@
 import icons { Icon }
+import widgets/dialog
 import ./bargain_list { BargainList }
 import ./city_map { CityMap }
 import ./deal_list { DealList }
@@ -35,6 +36,11 @@ claim never uses Search.set except [wish_panel.Slider, wish_panel.Amount]
 claim never uses Search.accept except [bargain_list.AcceptButton]
 claim never uses Search.undo except [DealList]
 claim never uses state.start_as except [example_picker.start_over]
+
+// A search that the renter has changed is only replaced after a yes.
+claim before state.start_as(_) {
+  dialog.confirm returned true or state.has_own_search returned false
+}
 
 // There's no other way to save a search.
 claim never uses Storage.set except [state.change, state.start_as]

@@ -1,5 +1,5 @@
-import test_tabs { css, open_tab, wait }
-import ./reading { bargains, deals, matches, verdict }
+import test_tabs { BrowserTab, css, open_tab, wait }
+import ./reading { bargains, deals, locks, matches, verdict }
 
 with test_tabs
 
@@ -28,6 +28,39 @@ test "two tabs share their locks and their bargains" {
   expect not bargains(first).any(sentence => sentence.starts_with("Pay"))
   second.click("Undo")
   expect deals(first).is_empty() and first.is_disabled("Rent")
+}
+
+// A tab that still shows the first screen, since it hasn't yet heard what the other one has saved.
+fn open_tab_behind(other: BrowserTab) -> BrowserTab {
+  tab = open_tab("/", browser: "behind")
+  tab.store(:local, "renter", other.stored(:local, "renter"), is_heard: false)
+  tab
+}
+
+test "a bargain isn't accepted once another tab has changed the workplace that it counted on" {
+  other = open_tab("/")
+  other.type("Workplace", "To the harbor")
+  tab = open_tab_behind(other)
+  tab.click("Accept: Pay $30 more and commute 5 minutes longer")
+  expect (tab.value("Workplace"), verdict(tab)) == ("harbor", "Nothing matches. Yet.")
+  expect deals(tab).is_empty() and bargains(tab) == bargains(other)
+}
+
+test "a tab that's behind can't loosen or unlock a wish that another has locked" {
+  other = open_tab("/")
+  other.click("Lock rent")
+  tab = open_tab_behind(other)
+  match each(0..4) {
+    0 => tab.click("Accept: Pay $30 more and commute 5 minutes longer")
+    1 => tab.type("Rent", "2000")
+    2 => tab.click("Lock rent")
+    else => {
+      tab.click("A student")
+      tab.click("Cancel")
+    }
+  }
+
+  expect locks(tab) == [:rent, :pets] and tab.value("Rent") == "1500"
 }
 
 test "a locked moving date doesn't slip as the days go by" {

@@ -6,7 +6,7 @@ import ./state
 action start_over(example: Example) {
   skip if running
 
-  if state.example is none {
+  if state.has_own_search() {
     is_sure = await dialog.confirm(
       "Start a new search?",
       detail: "Your wishes, locks and accepted bargains will be replaced.",

@@ -50,15 +50,29 @@ pub fn set_wish(wish: Wish, amount: Int) {
   change(it => it.search.set(wish, on_scale))
 }
 
-pub fn toggle_lock(wish: Wish) { change(it => it.search.toggle_lock(wish)) }
+// Another tab may have just done the same, and a second toggle would undo that.
+pub fn toggle_lock(wish: Wish) {
+  is_shown_locked = @search.locks.has(wish)
+  change(it => if it.search.locks.has(wish) == is_shown_locked { it.search.toggle_lock(wish) })
+}
 
 // If the bargain is out of date, nothing changes, and the list is about to show the current ones.
-pub fn accept(offer: Bargain) { change(it => _ = it.search.accept(offer)) }
+// Its homes were counted for one workplace, which another tab may have just changed.
+pub fn accept(offer: Bargain) {
+  counted_for = @workplace
+  change(it => if it.workplace == counted_for { _ = it.search.accept(offer) })
+}
 
 pub fn undo() { change(it => it.search.undo()) }
 
 pub fn set_workplace(chosen: Workplace) { change(it => it.workplace = chosen) }
 
 pub fn set_goal(count: Goal) { change(it => it.goal = count) }
+
+// Whether the renter has changed anything, even in a tab that this one hasn't yet heard from.
+pub fn has_own_search() -> Bool {
+  @saved.read_again()
+  @example is none
+}
 
 pub fn start_as(chosen: Example) { @saved.set(chosen.renter(@today)) }
