@@ -1,0 +1,156 @@
+// Uses the page beside a plain model of README.md's rules, and reads it all back after each step.
+import random { Rng }
+import test_tabs { BrowserTab, css, open_tab }
+import ./reading { deals, lock_button, locks, test_day, verdict }
+import ./terms { Terms }
+import ./wording { amount_text, bargain_text, homes_text }
+
+with test_tabs
+
+type Quarter = Int where 0 <= it <= 4
+
+type Step =
+  | slide(Wish, Quarter)
+  | lock(Wish)
+  | accept(u8)
+  | undo
+  | work_at(Workplace)
+  | aim_for(Quarter)
+  | reload
+
+data Model {
+  wishes: Terms = Terms {
+    rent: 1500,
+    rooms: 2,
+    area: 850,
+    commute: 25,
+    pets: 1,
+    move_in: test_day + 30,
+  },
+  locks: List<Wish> = [:pets],
+  workplace: Workplace = :city_hall,
+  goal: Goal = 5,
+  // These are the wishes that Undo would go back to, oldest first.
+  history: List<Terms> = [],
+}
+
+fn Model.offers(self) -> List<Bargain> {
+  offers(listings(@workplace, test_day), @wishes, @locks, @goal)
+}
+
+// Takes the step in both the model and the page, if the page should have a control for it.
+fn Model.take_step(edit self, tab: BrowserTab, step: Step) {
+  match step {
+    :slide(wish, quarter) => {
+      scale = Scale.for_wish(wish, test_day)
+      amount = scale.low + (scale.high - scale.low) / scale.step * i32(quarter) / 4 * scale.step
+      if @locks.has(wish) or amount == @wishes.at(wish) { return }
+      tab.type(wish.label, "{amount}")
+      @wishes.set(wish, amount)
+      for edit earlier in @history { earlier.set(wish, amount) }
+      @history = Set.of(@history).into_list().filter(earlier => earlier != @wishes)
+    }
+    :lock(wish) => {
+      tab.click(lock_button(wish))
+      @locks = Wish.all.filter(it => @locks.has(it) != (it == wish))
+    }
+    :accept(choice) => {
+      listed = @offers()
+      if listed.is_empty() { return }
+      at = Int(choice) % listed.size
+      tab.click(css(".bargain:nth-child({at + 1}) .accept"))
+      @history.push(@wishes)
+      @wishes = listed[at].to
+    }
+    :undo => {
+      @wishes = @history.pop() else return
+      tab.click("Undo")
+    }
+    :work_at(chosen) => {
+      tab.type("Workplace", "To {chosen.label}")
+      @workplace = chosen
+    }
+    :aim_for(at) => {
+      goals: List<Goal> = [1, 3, 5, 10, 20]
+      @goal = goals[at]
+      tab.click(homes_text(@goal))
+    }
+    :reload => tab.reload()
+  }
+}
+
+fn Model.expect_shown(self, tab: BrowserTab) {
+  expect Wish.all.map(wish => tab.value(wish.label)) == Wish.all.map(wish => "{@wishes.at(wish)}")
+  expect locks(tab) == @locks and tab.value("Workplace") == @workplace.name
+  expect tab.texts(css(".goal [aria-pressed=true]")) == ["{@goal}"]
+
+  count = matching(listings(@workplace, test_day), @wishes).size
+  expect verdict(tab).starts_with(if count == 0 { "Nothing" } else { "{count} home" })
+
+  stages = @history + [@wishes]
+  expect deals(tab)
+    == List.filled_by(@history.size, at => "Agreed: {bargain_text(stages[at], stages[at + 1])}")
+
+  listed = @offers()
+  expect reading.bargains(tab) == listed.map(offer => bargain_text(@wishes, offer.to))
+  expect tab.texts(css(".gain strong")) == listed.map(offer => "+{offer.added.size}")
+  expect tab.texts(css(".changes li")) == listed.flat_map(offer => changes(@wishes, offer.to))
+}
+
+fn changes(from: Terms, to: Terms) -> List<Text> {
+  Wish.all
+    .filter(wish => from.at(wish) != to.at(wish))
+    .map(wish => "{amount_text(wish, from.at(wish))} → {amount_text(wish, to.at(wish))}")
+}
+
+fn follow(steps: [Step]) -> Model {
+  tab = open_tab("/")
+  var model = Model {}
+  model.expect_shown(tab)
+  for step in steps {
+    model.take_step(tab, step)
+    model.expect_shown(tab)
+  }
+
+  model
+}
+
+fn random_step(edit rng: Rng) -> Step {
+  match rng.below(14) {
+    0..=2 => :slide(Wish.all[rng.below(6)], rng.below(5))
+    3..=4 => :lock(Wish.all[rng.below(6)])
+    5..=8 => :accept(u8(rng.below(256)))
+    9..=10 => :undo
+    11 => :work_at(Workplace.all[rng.below(4)])
+    12 => :aim_for(rng.below(5))
+    else => :reload
+  }
+}
+
+// A session in Chromium takes seconds, so these are a few long ones, and not hundreds of short
+// ones.
+test "the page agrees with a plain model" {
+  set_time_limit(3m)
+  var rng = random.new(u64(each(0..5))), steps = List<Step>()
+  for _ in 0..30 { steps.push(random_step(edit rng)) }
+  _ = follow(steps)
+}
+
+test "a pile of deals is undone one at a time, even with every wish locked" {
+  set_time_limit(2m)
+  var steps: List<Step> = [
+    :aim_for(4), :work_at(:hospital), :accept(0), :accept(1), :accept(0), :accept(0),
+  ]
+  steps += Wish.all.filter(wish => wish != :pets).map(wish => Step.lock(wish))
+  steps += [:undo, :reload, :undo, :undo]
+  expect follow(steps).history.size == 1
+}
+
+test "a bargain that touches every wish shows them all" {
+  set_time_limit(2m)
+  model = follow([
+    :lock(:pets), :slide(:rent, 0), :slide(:rooms, 4), :slide(:area, 4), :slide(:commute, 0),
+    :slide(:pets, 4), :slide(:move_in, 0), :aim_for(4),
+  ])
+  expect model.offers().any(offer => changes(offer.from, offer.to).size == 6)
+}
