@@ -1,4 +1,4 @@
-import test_tabs { BrowserTab, css, open_tab, wait }
+import test_tabs { BrowserTab, css, open_blank_tab, open_tab, wait }
 import ./reading { bargains, deals, locks, matches, verdict }
 
 with test_tabs
@@ -73,6 +73,27 @@ test "a locked moving date doesn't slip as the days go by" {
   expect later.is_visible("Your locks rule out every home")
   later.click("Unlock moving date")
   expect bargains(later).size > 0 and bargains(later).all(sentence => sentence.ends_with("later"))
+}
+
+test "today is the renter's own day" {
+  tab = open_blank_tab()
+  tab.set_time_zone("Pacific/Honolulu")
+  tab.visit("/")
+
+  // It's still February 28 there, and the first search is for 30 days on.
+  expect tab.texts(css(".wish-move_in .amount")) == ["Mar 30"]
+}
+
+test "a saved search is turned down if Undo would loosen its locked wish" {
+  tab = open_tab("/")
+  tab.click("Accept: Take 50 sq ft less")
+  tab.click("Lock floor area")
+  saved = tab.stored(:local, "renter") else panic("nothing was saved")
+  for (area_before, agreed) in [(900, "Agreed: Take 100 sq ft less"), (700, "")] {
+    tab.store(:local, "renter", saved.replace(`"area":850`, `"area":` + "{area_before}"))
+    tab.reload()
+    expect deals(tab).join("") == agreed
+  }
 }
 
 test "the page works when what was saved is damaged, or nothing more can be saved" {

@@ -18,6 +18,11 @@ test "a bargain is put as one sentence" {
       Terms { ..wanted, rooms: 1, area: 650, pets: 0 },
       "Give up a bedroom, take 50 sq ft less and bring no pets",
     ),
+    (
+      Terms { rent: 2700, rooms: 1, area: 690, commute: 32, pets: 0, move_in: 110 },
+      "Pay $1,200 more, give up a bedroom, take 10 sq ft less, commute 2 minutes longer, "
+        + "bring no pets and move 10 days later",
+    ),
   ]
   for (to, sentence) in cases { expect bargain_text(wanted, to) == sentence }
 }
