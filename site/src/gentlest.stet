@@ -167,8 +167,6 @@ fn Hunt.settle(edit self, open: [Wish], limits: Terms, homes: [Terms]) {
   proof rivals_admit_only_hopeful(self, limits, homes, hopeful)
   if hopeful.size < @count { return }
   wish = open.first() else {
-    prove every home in homes { limits.admits(home) }
-    proof looser_is_harder(@wishes, limits)
     @best = limits
     @best_strain = strain(@wishes, limits)
     return
@@ -197,6 +195,7 @@ fn Hunt.settle(edit self, open: [Wish], limits: Terms, homes: [Terms]) {
       if beats(rival, self, limits, homes) { rival.admits(wider) }
     }
 
+    // So if this round is no gentler than the best, no such rival is left.
     proof looser_is_harder(@wishes, wider)
     if strain(@wishes, wider) >= @best_strain { break }
 

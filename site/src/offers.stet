@@ -1,6 +1,6 @@
 // Which bargains the page lists. The brief's rules about bargains are claimed here.
 import ./bargain { Bargain, is_honest, is_tight }
-import ./gentlest { admitted, alternatives, is_gentlest, is_way, looser_is_harder, spares, strain }
+import ./gentlest { admitted, alternatives, is_gentlest, is_way, spares, strain }
 import ./home { Home, matching }
 import ./terms { Terms, Wish }
 
@@ -43,12 +43,13 @@ pub fn offers(homes: [Home], wishes: Terms, locks: [Wish], goal: Size) -> List<B
   nearest = reachable.min_by(home => strain(wishes, home.terms)) else return []
 
   var listed: List<Bargain> = [Bargain.within(wishes.loosened_for(nearest.terms), wishes, homes)]
-  proof all_are_reachable(homes, wishes, locks)
   proposed = proposals(reachable.map(home => home.terms), wishes, locks, missing)
   for at, limits in proposed {
     invariant every offer in listed { is_fair(offer, homes, wishes, locks) }
-    invariant 1 <= listed.size <= at + 1 and are_distinct(listed)
     invariant every done in proposed[..at] { is_covered(done, listed, homes, wishes, locks) }
+
+    // Each proposal adds one new bargain at most.
+    invariant 1 <= listed.size <= at + 1 and are_distinct(listed)
 
     if not limits.admits(wishes) or not wishes.can_reach(limits, locks) { continue }
     offer = Bargain.within(limits, wishes, homes)

@@ -36,7 +36,7 @@ proof fn loosest_admits_all(wishes: Terms, homes: [Terms], held: [Wish]) {
   )
 }
 
-pub proof fn looser_is_harder(wishes: Terms, limits: Terms) {
+proof fn looser_is_harder(wishes: Terms, limits: Terms) {
   claim every looser: Terms {
     if looser.admits(limits) { strain(wishes, limits) <= strain(wishes, looser) }
   }

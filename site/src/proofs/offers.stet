@@ -5,13 +5,6 @@ spec fn reachable_terms(homes: [Home], wishes: Terms, locks: [Wish]) -> [Terms] 
   within_reach(homes, wishes, locks).map(home => home.terms)
 }
 
-proof fn all_are_reachable(homes: [Home], wishes: Terms, locks: [Wish]) {
-  spec reachable = reachable_terms(homes, wishes, locks)
-  claim reachable.count(home => wishes.can_reach(home, locks)) == reachable.size
-
-  prove every home in reachable { wishes.can_reach(home, locks) }
-}
-
 // Every home that some limits add is within reach, if they respect the locks.
 proof fn adds_only_reachable(limits: Terms, homes: [Home], wishes: Terms, locks: [Wish]) {
   require limits.admits(wishes) and spares(limits, wishes, locks)
@@ -82,7 +75,6 @@ proof fn gentlest_is_smallest(
 
   claim is_smallest(offer, homes, locks, total)
 
-  looser_is_harder(offer.from, offer.to)
   prove every rival: Terms {
     if rival.admits(offer.from)
         and spares(rival, offer.from, locks)
@@ -92,8 +84,6 @@ proof fn gentlest_is_smallest(
   } by {
     adds_only_reachable(rival, homes, offer.from, locks)
   }
-
-  unfold is_smallest(offer, homes, locks, total)
 }
 
 // Every offer adds a home, so the gentlest of them is as small as any that's listed.
@@ -107,11 +97,6 @@ proof fn first_is_smallest(listed: [Bargain], homes: [Home], wishes: Terms, lock
   }
 
   claim is_smallest(listed[0], homes, locks, total)
-
-  if listed.first_where(it => is_smallest(it, homes, locks, total)) is some(offer) {
-    unfold is_smallest(offer, homes, locks, total)
-    unfold is_smallest(listed[0], homes, locks, total)
-  }
 }
 
 proof fn none_is_undercut(listed: [Bargain], homes: [Home], wishes: Terms, locks: [Wish]) {
