@@ -13,19 +13,30 @@ It's written in Stet, whose pages are experimental, and has only been tried in C
 
 ## The rules that it keeps
 
-These are **proved**, for any listings, wishes and locks.
+These are **proved**, for any listings, wishes, locks and number of homes wanted.
 
 - **A locked wish is never loosened.** No listed bargain changes it, and nor does accepting a bargain or setting a wish by hand. Undo never loosens any wish.
-- **Accepting a bargain yields exactly the number of homes that it promised.** They're the homes that it previews, and none that matched before is lost.
+- That goes for every control on the page, apart from "Start as", which replaces the whole search. Otherwise, only the Lock and Unlock buttons change the locks, and only the sliders, the typed amounts, Accept and Undo change the wishes or the accepted bargains.
+- **Accepting a bargain yields exactly the number of homes that it promised.** They're the homes that it names for its preview, and none that matched before is lost.
 - **No bargain is offered if another listed one brings back the same homes while asking less on some wish and no more on any.** In fact, no way to bring back those homes asks less on any wish, listed or not.
-- There's always a bargain, unless you have enough homes or your locks allow no more. Each adds at least one home.
-- Undo, straight after accepting, puts the wishes back as they were.
+- **The smallest concessions are listed.** Of all the ways to loosen the unlocked wishes, the first bargain is the smallest that adds a home. The list also has the smallest that reaches the number you'd like, or gets as near as your locks allow. "Smallest" goes by the rates below, which a claim spells out.
+- There's always a bargain, unless you have enough homes or your locks allow no more. Each adds at least one home. There are seven at most, all different, with the smallest first.
+- Undo, straight after accepting, puts the wishes back as they were. Later too, it takes back just what the latest bargain still concedes.
+- Locking or unlocking a wish changes no other lock, no wish and no accepted bargain. Changing a wish by hand changes no other wish. The accepted bargains keep their order and their other concessions, and one is dropped only if it has none left.
+
+This is **where the proofs stop**.
+
+- They're about calls that return. That the search ends without a panic is only tested, and nothing checks its speed.
+- The claims about the page, in app.stet, rest on Stet's experimental model of pages. They say which controls may make a change, but not that a control passes the right wish, amount or bargain, nor what's drawn.
+- "Start as" is proved to wait for a yes, unless `has_own_search` says that nothing was changed. That function is only tested.
+- A saved search is **checked each time that it's read**, and turned down if Undo would loosen a wish. One that was edited by hand could still describe its accepted bargains wrongly.
+- Browsers have no lock on their storage, so if two tabs save within a few milliseconds, one change may be lost.
 
 These are **only tested**.
 
-- The search finds the gentlest way to add a given number of homes. It's compared with trying every group, on small generated markets. Which alternatives are listed, and their order, are tested by examples.
-- The page passes the right values to the proved rules, and shows their answers: the counts, sentences, cards, histograms, map and advice about locks.
-- The listings, saving, two tabs at once, and the layout on a phone.
+- Which other bargains are listed: whichever wishes you'd rather spare, the smallest way to do that is there, unless three that are no larger are. The list is compared with a plain model that tries every amount, on the 640 homes with up to 20 wanted, and on small markets with many ties.
+- The page passes the right values to the proved rules, and shows their answers. Its wishes, locks, count, bargains and accepted bargains are compared with a plain model after each step of some long sessions. The previews, sentences, cards, orders, histograms, map and advice about locks have examples.
+- The listings, saving, two tabs at once, a tab that hasn't yet heard of another's change, and the layout on a phone.
 
 ## Where the brief was silent
 
@@ -33,8 +44,9 @@ These are **only tested**.
 - "Smallest" needs a rate of exchange. A bedroom counts as $300 a month, a step of the pet policy as $250, a minute as $10, a day as $5 and a square foot as $1, and each wish that's touched adds $30.
 - Pet policies are a ladder: none, cats, small dogs, large dogs. Each allows those before it.
 - A locked wish can't be moved by hand either. Undo can still tighten one that you locked after a bargain.
-- Bargains are undone from the latest back. Setting a wish by hand takes it out of the accepted bargains, so Undo leaves it as you set it.
+- Bargains are undone from the latest back. Changing a wish by hand takes it out of the accepted bargains, so Undo leaves it as you set it.
 - "Start as" begins a new search with its own wishes and locks, and asks first if you've changed anything.
+- Tabs share one search. If another tab has just changed a wish or the workplace, or locked a wish that a bargain loosens, Accept does nothing but bring the list up to date.
 - A saved moving date stays on its day, even once that has passed. Each home comes free every 91 days, so the listings never run out. "Today" is the day that the page was loaded.
 
 ## The code
@@ -44,10 +56,11 @@ It's in site/src, with each file's tests and styles beside it.
 | Files | What they hold |
 |-|-|
 | terms, home, bargain, offers, search | The rules and their claims |
-| gentlest | The search that proposes bargains, which the proofs don't rely on |
+| gentlest | The search for the smallest concessions, and its claims |
+| proofs/ | The lemmas for gentlest and offers |
 | city, listings, renter, scale, wording | The made-up data, the sliders' ranges and the words |
 | state, preview | What the page knows |
-| app and the rest | The views |
+| app and the rest | The views, and the claims about what their controls may do |
 
 Of Stet's own parts, it uses the look, icons, dialog, extra/zoomable and extra/data_table's pagination. It leaves these:
 
