@@ -27,7 +27,7 @@ These are **proved**, for any listings, wishes, locks and number of homes wanted
 This is **where the proofs stop**.
 
 - They're about calls that return. That the search ends without a panic is only tested, and nothing checks its speed.
-- The claims about the page, in app.stet, rest on Stet's experimental model of pages. They say which controls may make a change, but not that a control passes the right wish, amount or bargain, nor what's drawn.
+- The claims about the page, in app.stet, rest on Stet's experimental model of pages, and on `change` in state.stet showing them the search before and after. They say which controls may make a change, but not that a control passes the right wish, amount or bargain, nor what's drawn.
 - "Start as" is proved to wait for a yes, unless `has_own_search` says that nothing was changed. That function is only tested.
 - A saved search is **checked each time that it's read**, and turned down if Undo would loosen a wish. One that was edited by hand could still describe its accepted bargains wrongly.
 - Browsers have no lock on their storage, so if two tabs save within a few milliseconds, one change may be lost.
