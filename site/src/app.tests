@@ -63,6 +63,23 @@ test "a tab that's behind can't loosen or unlock a wish that another has locked"
   expect locks(tab) == [:rent, :pets] and tab.value("Rent") == "1500"
 }
 
+test "Undo doesn't take back a bargain that another tab has accepted since" {
+  (other, tab) = (open_tab("/"), open_tab("/", browser: "behind"))
+  for it in [other, tab] { it.click("Accept: Take 50 sq ft less") }
+  other.click("Accept: Take 10 sq ft less")
+  tab.store(:local, "renter", other.stored(:local, "renter"), is_heard: false)
+  tab.click("Undo")
+  expect deals(tab) == ["Agreed: Take 50 sq ft less", "Agreed: Take 10 sq ft less"]
+}
+
+test "Lock beside a rent of $1,500 doesn't lock the $2,500 that another tab has set since" {
+  other = open_tab("/")
+  other.type("Rent", "2500")
+  tab = open_tab_behind(other)
+  tab.click("Lock rent")
+  expect locks(tab) == [:pets] and tab.value("Rent") == "2500"
+}
+
 test "a locked moving date doesn't slip as the days go by" {
   tab = open_tab("/")
   tab.click("Lock moving date")
