@@ -7,6 +7,8 @@ import ./wording { amount_text, bargain_text, homes_text }
 
 with test_tabs
 
+const goals: List<Goal> = [1, 3, 5, 10, 20]
+
 type Quarter = Int where 0 <= it <= 4
 
 type Step =
@@ -38,45 +40,59 @@ fn Model.offers(self) -> List<Bargain> {
   offers(listings(@workplace, test_day), @wishes, @locks, @goal)
 }
 
-// Takes the step in both the model and the page, if the page should have a control for it.
-fn Model.take_step(edit self, tab: BrowserTab, step: Step) {
+fn Model.chosen_offer(self, choice: u8) -> Bargain? {
+  listed = @offers()
+  if listed.is_empty() { none } else { listed[Int(choice) % listed.size] }
+}
+
+fn amount_at(wish: Wish, quarter: Quarter) -> i32 {
+  scale = Scale.for_wish(wish, test_day)
+  scale.low + (scale.high - scale.low) / scale.step * i32(quarter) / 4 * scale.step
+}
+
+// Takes the step in a page that shows this model, if it should have a control for it.
+fn Model.press(self, tab: BrowserTab, step: Step) {
   match step {
     :slide(wish, quarter) => {
-      scale = Scale.for_wish(wish, test_day)
-      amount = scale.low + (scale.high - scale.low) / scale.step * i32(quarter) / 4 * scale.step
+      if not @locks.has(wish) { tab.type(wish.label, "{amount_at(wish, quarter)}") }
+    }
+    :lock(wish) => tab.click(lock_button(wish))
+    :accept(choice) => {
+      offer = @chosen_offer(choice) else return
+      tab.click("Accept: {bargain_text(offer.from, offer.to)}")
+    }
+    :undo => if not @history.is_empty() { tab.click("Undo") }
+    :work_at(chosen) => tab.type("Workplace", "To {chosen.label}")
+    :aim_for(at) => tab.click(homes_text(goals[at]))
+    :reload => tab.reload()
+  }
+}
+
+fn Model.apply(edit self, step: Step) {
+  match step {
+    :slide(wish, quarter) => {
+      amount = amount_at(wish, quarter)
       if @locks.has(wish) or amount == @wishes.at(wish) { return }
-      tab.type(wish.label, "{amount}")
       @wishes.set(wish, amount)
       for edit earlier in @history { earlier.set(wish, amount) }
       @history = Set.of(@history).into_list().filter(earlier => earlier != @wishes)
     }
-    :lock(wish) => {
-      tab.click(lock_button(wish))
-      @locks = Wish.all.filter(it => @locks.has(it) != (it == wish))
-    }
+    :lock(wish) => @locks = Wish.all.filter(it => @locks.has(it) != (it == wish))
     :accept(choice) => {
-      listed = @offers()
-      if listed.is_empty() { return }
-      at = Int(choice) % listed.size
-      tab.click(css(".bargain:nth-child({at + 1}) .accept"))
+      offer = @chosen_offer(choice) else return
       @history.push(@wishes)
-      @wishes = listed[at].to
+      @wishes = offer.to
     }
-    :undo => {
-      @wishes = @history.pop() else return
-      tab.click("Undo")
-    }
-    :work_at(chosen) => {
-      tab.type("Workplace", "To {chosen.label}")
-      @workplace = chosen
-    }
-    :aim_for(at) => {
-      goals: List<Goal> = [1, 3, 5, 10, 20]
-      @goal = goals[at]
-      tab.click(homes_text(@goal))
-    }
-    :reload => tab.reload()
+    :undo => @wishes = @history.pop() else return
+    :work_at(chosen) => @workplace = chosen
+    :aim_for(at) => @goal = goals[at]
+    :reload => {}
   }
+}
+
+fn Model.take_step(edit self, tab: BrowserTab, step: Step) {
+  @press(tab, step)
+  @apply(step)
 }
 
 fn Model.expect_shown(self, tab: BrowserTab) {
@@ -153,4 +169,49 @@ test "a bargain that touches every wish shows them all" {
     :slide(:pets, 4), :slide(:move_in, 0), :aim_for(4),
   ])
   expect model.offers().any(offer => changes(offer.from, offer.to).size == 6)
+}
+
+// Whether the control that was shown for this step would still stand for the same thing.
+fn means_the_same(step: Step, shown: Model, latest: Model) -> Bool {
+  match step {
+    :slide(wish, _) => shown.locks.has(wish) == latest.locks.has(wish)
+    :lock(wish) => {
+      shown.locks.has(wish) == latest.locks.has(wish)
+        and shown.wishes.at(wish) == latest.wishes.at(wish)
+        and shown.homes_allowed_by(wish) == latest.homes_allowed_by(wish)
+    }
+    :accept(choice) => shown.chosen_offer(choice) == latest.chosen_offer(choice)
+    :undo => shown.history.last() == latest.history.last() and shown.wishes == latest.wishes
+    :work_at(_) | :aim_for(_) | :reload => true
+  }
+}
+
+fn Model.homes_allowed_by(self, wish: Wish) -> List<Int> {
+  listings(@workplace, test_day)
+    .filter(home => @wishes.gap(home.terms, wish) <= 0)
+    .map(home => home.id)
+}
+
+test "a tab that's behind does just what it showed, or else only catches up" {
+  set_time_limit(3m)
+  steps: List<Step> = [
+    :accept(0), :undo, :lock(:rent), :lock(:commute), :lock(:pets), :slide(:rent, 1),
+    :work_at(:harbor), :aim_for(3),
+  ]
+  (other, tab) = (open_tab("/"), open_tab("/", browser: "behind"))
+  var shown = Model {}
+  for _ in 0..2 { shown.take_step(other, :accept(0)) }
+  shown_text = other.stored(:local, "renter")
+  var latest = copy shown
+  latest.take_step(other, steps[each(0..8)])
+
+  for step in steps {
+    tab.store(:local, "renter", shown_text)
+    tab.store(:local, "renter", other.stored(:local, "renter"), is_heard: false)
+    shown.press(tab, step)
+
+    var expected = copy latest
+    if means_the_same(step, shown, latest) { expected.apply(step) }
+    expected.expect_shown(tab)
+  }
 }
