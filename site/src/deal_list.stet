@@ -14,7 +14,7 @@ pub view DealList() {
           <Icon name={icons.handshake}/>
           <p><b>"Agreed: "</b>{bargain_text(deal.from, deal.to)}</p>
           if at == @deals.size - 1 {
-            <DecidingButton class="small" on.decide={state.undo()}>
+            <DecidingButton class="small" on.decide={state.undo(deal)}>
               <Icon name={icons.undo_2}/>"Undo"
             </DecidingButton>
           }

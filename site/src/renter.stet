@@ -1,7 +1,7 @@
 import json { Json }
 import ./city { Workplace }
 import ./search { Search }
-import ./terms { Terms }
+import ./terms { Terms, Wish }
 
 // How many homes someone would like to choose from. With fewer, they're offered bargains.
 pub type Goal = Int where 1 <= it <= 20
@@ -9,6 +9,13 @@ pub type Goal = Int where 1 <= it <= 20
 // All that a renter has told the page.
 pub data Renter { search: Search, workplace: Workplace, goal: Goal = 5 }
 pub Renter is Json
+
+// Whether both ask the same of this wish, and both or neither have locked it.
+pub fn Renter.agrees_on(self, wish: Wish, other: Renter) -> Bool {
+  @search.wishes.at(wish) == other.search.wishes.at(wish)
+    and @search.locks.has(wish) == other.search.locks.has(wish)
+    and (wish != :commute or @workplace == other.workplace)
+}
 
 // Renters to start from. Each asks for more than the city has.
 pub table Example | label: Str {

@@ -9,7 +9,7 @@ import ./listings { listings }
 import ./offers { offers }
 import ./renter { Example, Goal, Renter }
 import ./scale { Scale }
-import ./search { Search }
+import ./search { Deal, Search }
 import ./terms { Wish }
 
 pub var today = local_day(Clock.now())
@@ -50,10 +50,10 @@ pub fn set_wish(wish: Wish, amount: Int) {
   change(it => it.search.set(wish, on_scale))
 }
 
-// Another tab may have just done the same, and a second toggle would undo that.
+// Another tab may have just toggled this lock too, or changed what it would hold.
 pub fn toggle_lock(wish: Wish) {
-  is_shown_locked = @search.locks.has(wish)
-  change(it => if it.search.locks.has(wish) == is_shown_locked { it.search.toggle_lock(wish) })
+  shown = copy @renter
+  change(it => if it.agrees_on(wish, shown) { it.search.toggle_lock(wish) })
 }
 
 // If the bargain is out of date, nothing changes, and the list is about to show the current ones.
@@ -63,7 +63,10 @@ pub fn accept(offer: Bargain) {
   change(it => if it.workplace == counted_for { _ = it.search.accept(offer) })
 }
 
-pub fn undo() { change(it => it.search.undo()) }
+// Another tab may have just undone this deal, or accepted a later one.
+pub fn undo(deal: Deal) {
+  change(it => if it.search.deals.last() == deal { it.search.undo() })
+}
 
 pub fn set_workplace(chosen: Workplace) { change(it => it.workplace = chosen) }
 
