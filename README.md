@@ -47,7 +47,8 @@ These are **only tested**.
 - Bargains are undone from the latest back. Changing a wish by hand takes it out of the accepted bargains, so Undo leaves it as you set it.
 - "Start as" begins a new search with its own wishes and locks, and asks first if you've changed anything.
 - Tabs share one search. If another tab has just changed a wish or the workplace, or locked a wish that a bargain loosens, Accept does nothing but bring the page up to date. So does Undo if its bargain has changed or is no longer the latest, and Lock if its wish has changed.
-- A saved moving date stays on its day, even once that has passed. Each home comes free every 91 days, so the listings never run out. "Today" is the day that the page was loaded.
+- A saved moving date stays on its day, even once that has passed. Each home comes free every 91 days, so the listings never run out.
+- "Today" is the device's day, and an open page follows it within a minute. A bargain's count is for the day that it's accepted on, so if the day has just changed, Accept only brings the page up to date.
 
 ## The code
 

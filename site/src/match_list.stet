@@ -26,7 +26,7 @@ pub view MatchList() {
         </select>
       </header>
       // The key sends a different list back to its first page.
-      <Pages order={@order} key={(@order, state.search.wishes, state.workplace)}/>
+      <Pages order={@order} key={(@order, state.search.wishes, state.workplace, state.today)}/>
     </section>
   }
 }

@@ -33,6 +33,16 @@ fn local_day(now: Moment) -> i32 {
   i32((locale.local_date(now) else time.date(now)).day_number())
 }
 
+fn update_today() { @today = local_day(Clock.now()) }
+
+// One long sleep until midnight would be late, since timers stop while the device is asleep.
+task follow_the_day {
+  loop {
+    await sleep(1m)
+    update_today()
+  }
+}
+
 // Every change but "Start as" goes through here, so the claims in app.stet cover them all.
 fn change(make_change: pure fn(edit Renter)) {
   @saved.change(it => {
@@ -57,10 +67,12 @@ pub fn toggle_lock(wish: Wish) {
 }
 
 // If the bargain is out of date, nothing changes, and the list is about to show the current ones.
-// Its homes were counted for one workplace, which another tab may have just changed.
+// Its homes were counted for one workplace on one day, and either may have just changed.
 pub fn accept(offer: Bargain) {
-  counted_for = @workplace
-  change(it => if it.workplace == counted_for { _ = it.search.accept(offer) })
+  counted_for = (@workplace, @today)
+  update_today()
+  day = @today
+  change(it => if (it.workplace, day) == counted_for { _ = it.search.accept(offer) })
 }
 
 // Another tab may have just undone this deal, or accepted a later one.
@@ -78,4 +90,7 @@ pub fn has_own_search() -> Bool {
   @example is none
 }
 
-pub fn start_as(chosen: Example) { @saved.set(chosen.renter(@today)) }
+pub fn start_as(chosen: Example) {
+  update_today()
+  @saved.set(chosen.renter(@today))
+}
