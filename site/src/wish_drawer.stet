@@ -10,6 +10,15 @@ import ./wording { amount_text, homes_text }
 pub view WishDrawer() {
   var is_open = false
 
+  // A field only reports what was typed as it loses the focus, so that has to come first.
+  action close() {
+    skip if running
+
+    Window.focus("done")
+    await next_draw()
+    @is_open = false
+  }
+
   <div class="summary">
     <ul aria-label="Summary of your wishes">
       for wish in Wish.all {
@@ -29,15 +38,10 @@ pub view WishDrawer() {
     </button>
   </div>
   if @is_open {
-    <dialog.Sheet
-      side={:left}
-      class="drawer"
-      aria-label="Change or lock wishes"
-      on.close={@is_open = false}
-    >
+    <dialog.Sheet side={:left} class="drawer" aria-label="Change or lock wishes" on.close={close()}>
       <WishPanel/>
       // The focus would otherwise start in the rent's field, and bring up a phone's keyboard.
-      <button autofocus class="primary done" on.click={@is_open = false}>
+      <button autofocus id="done" class="primary done" on.click={close()}>
         if state.matches.is_empty() {
           "No matches: see your options"
         } else {
