@@ -55,3 +55,17 @@ test "a click on a dot shows that listing, at any zoom, and a click on the sea p
   wait(1s)
   expect pick(tab, 264.0, 384.0) == ["310 Baker Ave"]
 }
+
+test "the keyboard can show where a match is" {
+  tab = open_tab("/")
+  tab.press_in("Accept: Pay $30 more and commute 5 minutes longer", "enter")
+  tab.press_in("Order", "tab")
+  expect tab.count(css(".halo")) == 1 and center(tab, ".halo") == "120,300"
+}
+
+test "the keyboard can show a listing that doesn't match" {
+  tab = open_tab("/")
+  tab.type("Find a listing", "310 baker")
+  tab.press("enter")
+  expect tab.texts(css("#picked h3")) == ["310 Baker Ave"] and center(tab, ".halo") == "264,384"
+}
