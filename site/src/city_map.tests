@@ -1,4 +1,6 @@
 import test_tabs { BrowserTab, css, open_tab, wait }
+import ./listings { listings }
+import ./reading { test_day }
 
 with test_tabs
 
@@ -68,4 +70,54 @@ test "the keyboard can show a listing that doesn't match" {
   tab.type("Find a listing", "310 baker")
   tab.press("enter")
   expect tab.texts(css("#picked h3")) == ["310 Baker Ave"] and center(tab, ".halo") == "264,384"
+}
+
+// Where the map marks a home, a longer commute and the first home that a bargain adds.
+fn highlights(tab: BrowserTab) -> List<Text> {
+  [".halo", ".stretched", ":nth-child(1 of .pin.offered)"].map(
+    circle => if tab.count(css(circle)) == 0 { "" } else { center(tab, circle) }
+  )
+}
+
+test "Tab reaches every bargain and card, and lights up the map as the pointer does" {
+  set_time_limit(2m)
+  tab = open_tab("/")
+  tab.resize(1440, 2400)  // Scrolling would move things under the pointer.
+  tab.type("Rent", "2000")
+  tab.click(css(".bargain:last-child .peek"))
+  tab.click(css("h1"))
+
+  var seen = List<(Text, List<Text>)>()
+  for kind in [".bargain", ".added .home", "#matches .home"] {
+    expect tab.count(css(kind)) >= 2
+    for number in 1..=tab.count(css(kind)) {
+      item = "{kind}:nth-child({number})"
+      tab.point_at(css(item), 20.0, 20.0)
+      expect highlights(tab).any(place => place != "")
+      seen.push((item, highlights(tab)))
+    }
+  }
+
+  tab.hover(css("h1"))
+  for (item, by_pointer) in seen {
+    for _ in 0..10 {
+      if tab.count(css("{item}:focus-within")) == 0 { tab.press("tab") }
+    }
+
+    expect tab.count(css("{item}:focus-within")) == 1 and highlights(tab) == by_pointer
+  }
+}
+
+test "the keyboard finds the same listing as a click on its dot" {
+  set_time_limit(2m)
+  (mouse, keyboard) = (open_tab("/"), open_tab("/"))
+  homes = listings(:city_hall, test_day)
+  for id in 0..homes.size by 71 {
+    home = homes[id]
+    expect pick(mouse, F64(home.place.x), F64(home.place.y)) == [home.address]
+    keyboard.type("Find a listing", home.address)
+    keyboard.press("enter")
+    expect keyboard.texts(css("#picked")) == mouse.texts(css("#picked"))
+    expect highlights(keyboard) == highlights(mouse)
+  }
 }
