@@ -2,7 +2,7 @@
 
 An apartment search that answers an empty result with the smallest concessions that bring homes back. It searches 640 made-up listings in a made-up city, and runs in the browser with no server.
 
-Set your rent, bedrooms, floor area, commute, pets and moving date, and lock the wishes that you can't give up. While fewer homes match than you'd like to choose from, the page lists bargains, such as "Pay $40 more and move a week later". Point at one to see it on the map and the sliders, preview its homes, and accept it or undo it. Your search is kept in the browser.
+Set your rent, bedrooms, floor area, commute, pets and moving date, and lock the wishes that you can't give up. While fewer homes match than you'd like to choose from, the page lists bargains, such as "Pay $40 more and move a week later". Point at one to see it on the map and the sliders, preview its homes, and accept it or undo it. Pick any dot on the map, or find it by address or district, to see that listing. Your search is kept in the browser.
 
 It's written in Stet, whose pages are experimental, and has only been tried in Chromium. It needs Node 22.15 or later, and its page tests need Chromium.
 
@@ -63,7 +63,7 @@ It's in site/src, with each file's tests and styles beside it.
 | state, preview | What the page knows |
 | app and the rest | The views, and the claims about what their controls may do |
 
-Of Stet's own parts, it uses the look, icons, dialog, extra/zoomable and extra/data_table's pagination. It leaves these:
+Of Stet's own parts, it uses the look, icons, dialog, combobox, extra/zoomable and extra/data_table's pagination. It leaves these:
 
 - extra/data_table's table, since homes are picture cards, which a preview and the map share.
 - toasts, since Undo should stay for as long as its bargain does.

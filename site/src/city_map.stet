@@ -2,6 +2,7 @@ import extra/zoomable { Zoomable }
 import ./city { District, coast_x, commute_radius, distance, map_size, parks, river_y }
 import ./home { Home, Point }
 import ./home_card { HomeCards }
+import ./home_finder { HomeFinder }
 import ./preview
 import ./state
 
@@ -11,11 +12,15 @@ const picking_distance = 20.0
 pub view CityMap() {
   var picked_id: Int? = none
 
-  fn pick(event: PointerEvent) {
+  fn pick(id: Int?) {
+    @picked_id = id
+    preview.point_at_home(none)
+  }
+
+  fn pick_nearest(event: PointerEvent) {
     place = Point { x: to_map(event.x / event.width), y: to_map(event.y / event.height) }
     near = state.homes.filter(home => distance(home.place, place) <= picking_distance)
-    @picked_id = near.min_by(home => distance(home.place, place))?.id
-    preview.point_at_home(none)
+    pick(near.min_by(home => distance(home.place, place))?.id)
   }
 
   <section aria-label="Map">
@@ -25,7 +30,7 @@ pub view CityMap() {
           id="map"
           viewBox="0 0 {map_size} {map_size}"
           role="presentation"
-          on.click={pick(event)}
+          on.click={pick_nearest(event)}
         >
           <Geography/>
           <path class="others" d={dots_path(state.homes)}/>
@@ -38,6 +43,7 @@ pub view CityMap() {
       </Zoomable>
       <Legend/>
     </div>
+    <HomeFinder on.pick={pick(value)}/>
     if @picked_id is some(id) {
       <div id="picked"><HomeCards homes={[state.homes[id]]}/></div>
     } else {

@@ -63,6 +63,10 @@ test "the keyboard can show where a match is" {
   tab.press_in("Accept: Pay $30 more and commute 5 minutes longer", "enter")
   tab.press_in("Order", "tab")
   expect tab.count(css(".halo")) == 1 and center(tab, ".halo") == "120,300"
+
+  // The mark goes with its card.
+  open_tab("/").click("Undo")
+  expect tab.count(css(".halo")) == 0
 }
 
 test "the keyboard can show a listing that doesn't match" {

@@ -15,8 +15,11 @@ pub view HomeCards(homes: [Home]) {
 view HomeCard(home: Home) {
   <li
     class="home"
+    tabindex="0"
     on.pointerenter={preview.point_at_home(home.id)}
     on.pointerleave={preview.point_at_home(none)}
+    on.focusin={preview.point_at_home(home.id)}
+    on.focusout={preview.point_at_home(none)}
   >
     <Facade id={home.id}/>
     <h3>{home.address}</h3>

@@ -5,13 +5,17 @@ import ./state
 // The bargain whose homes are spread out in the list.
 pub var opened: Bargain? = none
 
-// The bargain and the home that the pointer is on.
+// The bargain and the home that the pointer or the focus is on.
 var pointed: Bargain? = none
-pub var home_id: Int? = none
+var pointed_id: Int? = none
 
 // The bargain to show on the map and the sliders. It's never one that's no longer on offer.
 pub live bargain = state.bargains.first_where(offer => offer == @pointed)
   else state.bargains.first_where(offer => offer == @opened)
+
+// The home to mark on the map. A card that goes while it has the focus doesn't say so.
+pub live home_id = @homes_with_cards.first_where(home => home.id == @pointed_id)?.id
+live homes_with_cards = state.matches + (@bargain?.added else [])
 
 pub fn toggle(offer: Bargain) {
   @opened = if @opened == offer { none } else { offer }
@@ -19,4 +23,4 @@ pub fn toggle(offer: Bargain) {
 
 pub fn point_at(take offer: Bargain?) { @pointed = offer }
 
-pub fn point_at_home(id: Int?) { @home_id = id }
+pub fn point_at_home(id: Int?) { @pointed_id = id }
