@@ -16,7 +16,7 @@ It's written in Stet, whose pages are experimental, and has only been tried in C
 These are **proved**, for any listings, wishes, locks and number of homes wanted.
 
 - **A locked wish is never loosened.** No listed bargain changes it, and nor does accepting a bargain or setting a wish by hand. Undo never loosens any wish.
-- That goes for every control on the page, apart from "Start as", which replaces the whole search. Otherwise, only the Lock and Unlock buttons change the locks, and only the sliders, the typed amounts, Accept and Undo change the wishes or the accepted bargains.
+- That goes for every control on the page, apart from "Start as", which replaces the whole search. Otherwise, only the Lock and Unlock buttons change the locks, only the workplace's menu changes the workplace, and only the sliders, the typed amounts, Accept and Undo change the wishes or the accepted bargains.
 - **Accepting a bargain yields exactly the number of homes that it promised.** They're the homes that it names for its preview, and none that matched before is lost.
 - **No bargain is offered if another listed one brings back the same homes while asking less on some wish and no more on any.** In fact, no way to bring back those homes asks less on any wish, listed or not.
 - **The smallest concessions are listed.** Of all the ways to loosen the unlocked wishes, the first bargain is the smallest that adds a home. The list also has the smallest that reaches the number you'd like, or gets as near as your locks allow. "Smallest" goes by the rates below, which a claim spells out.

@@ -7,6 +7,7 @@ import ./example_picker { ExamplePicker }
 import ./listings { home_count }
 import ./lock_advice { LockAdvice }
 import ./match_list { MatchList }
+import ./renter { Renter }
 import ./search { Search }
 import ./state
 import ./verdict { Verdict }
@@ -15,19 +16,25 @@ import ./wish_panel { WishPanel }
 
 // These claims cover every control, including any that's added later. None loosens a locked wish.
 claim before state.note_change(earlier, later) {
-  every wish in earlier.locks { earlier.wishes.gap(later.wishes, wish) <= 0 }
+  every wish in earlier.search.locks { earlier.search.wishes.gap(later.search.wishes, wish) <= 0 }
 }
 
 // None changes a lock, a wish or a deal in passing, as it could by putting in another search.
 claim before state.note_change(earlier, later) {
-  later.locks == earlier.locks or Search.toggle_lock called
+  later.search.locks == earlier.search.locks or Search.toggle_lock called
 }
 
 claim before state.note_change(earlier, later) {
-  (later.wishes == earlier.wishes and later.deals == earlier.deals)
+  (later.search.wishes == earlier.search.wishes and later.search.deals == earlier.search.deals)
     or Search.set called
     or Search.accept called
     or Search.undo called
+}
+
+// Nor does any move the workplace in passing, which would change what a locked commute allows, and
+// which homes a bargain yields.
+claim before state.note_change(earlier, later) {
+  later.workplace == earlier.workplace or Renter.set_workplace called
 }
 
 // Each of those changes is only made by the controls that are meant for it.
@@ -35,6 +42,7 @@ claim never uses Search.toggle_lock except [wish_panel.LockButton, lock_advice.U
 claim never uses Search.set except [wish_panel.Slider, wish_panel.Amount]
 claim never uses Search.accept except [bargain_list.AcceptButton]
 claim never uses Search.undo except [DealList]
+claim never uses Renter.set_workplace except [wish_panel.WorkplaceChoice]
 claim never uses state.start_as except [example_picker.start_over]
 
 // A search that the renter has changed is only replaced after a yes.

@@ -10,6 +10,9 @@ pub type Goal = Int where 1 <= it <= 20
 pub data Renter { search: Search, workplace: Workplace, goal: Goal = 5 }
 pub Renter is Json
 
+// The claims in app.stet make this the only way to change a renter's workplace.
+pub fn Renter.set_workplace(edit self, chosen: Workplace) { @workplace = chosen }
+
 // Whether both ask the same of this wish, and both or neither have locked it.
 pub fn Renter.agrees_on(self, wish: Wish, other: Renter) -> Bool {
   @search.wishes.at(wish) == other.search.wishes.at(wish)

@@ -9,7 +9,7 @@ import ./listings { listings }
 import ./offers { offers }
 import ./renter { Example, Goal, Renter }
 import ./scale { Scale }
-import ./search { Deal, Search }
+import ./search { Deal }
 import ./terms { Wish }
 
 pub var today = local_day(Clock.now())
@@ -46,14 +46,14 @@ task follow_the_day {
 // Every change but "Start as" goes through here, so the claims in app.stet cover them all.
 fn change(make_change: pure fn(edit Renter)) {
   @saved.change(it => {
-    earlier = copy it.search
+    earlier = copy it
     make_change(edit it)
-    note_change(earlier, it.search)
+    note_change(earlier, it)
   })
 }
 
-// This does nothing but show those claims the search before and after a change.
-fn note_change(_: Search, _: Search) {}
+// This does nothing but show those claims the renter before and after a change.
+fn note_change(_: Renter, _: Renter) {}
 
 pub fn set_wish(wish: Wish, amount: Int) {
   on_scale = Scale.for_wish(wish, @today).clamp(amount)
@@ -80,7 +80,7 @@ pub fn undo(deal: Deal) {
   change(it => if it.search.deals.last() == deal { it.search.undo() })
 }
 
-pub fn set_workplace(chosen: Workplace) { change(it => it.workplace = chosen) }
+pub fn set_workplace(chosen: Workplace) { change(it => it.set_workplace(chosen)) }
 
 pub fn set_goal(count: Goal) { change(it => it.goal = count) }
 
