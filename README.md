@@ -11,6 +11,15 @@ It's written in Stet, whose pages are experimental, and has only been tried in C
     stet prove          # proves the claims
     stet release        # writes the site to site/dist
 
+## Questions for the owner
+
+The claims permit each of these, and the brief doesn't settle them.
+
+1. **Should locking the commute also lock the workplace?** Today the workplace can still be changed by hand, so the same locked minutes then allow other homes.
+2. **Should a bargain still be undoable once its wish has been moved by hand?** Today one nudge of the slider drops that concession from the accepted bargains, even if it's nudged back, and the earlier amount is forgotten. Undo could instead go back through changes by hand too.
+3. **Should a moving date that has passed move up by itself?** Today it stays, and nothing matches. Dates have no year, and a phone only says "has passed" inside the drawer.
+4. **Should the page say when it can't read a saved search?** Today it quietly shows the first example. It also accepts a save whose wishes were loosened by editing it, after which Undo takes back more than it says. Refusing that save would lose the whole search.
+
 ## The rules that it keeps
 
 These are **proved**, for any listings, wishes, locks and number of homes wanted.
@@ -28,6 +37,7 @@ This is **where the proofs stop**.
 
 - They're about calls that return. That the search ends without a panic is only tested, and nothing checks its speed.
 - The claims about the page, in app.stet, rest on Stet's experimental model of pages, and on `change` in state.stet showing them the search before and after. They say which controls may make a change, but not that a control passes the right wish, amount or bargain, nor what's drawn.
+- A promised count is proved for one set of listings. That the workplace and the day are still the same at Accept is only tested, and so is that Undo and Lock act on what was shown.
 - "Start as" is proved to wait for a yes, unless `has_own_search` says that nothing was changed. That function is only tested.
 - A saved search is **checked each time that it's read**, and turned down if Undo would loosen a wish. One that was edited by hand could still describe its accepted bargains wrongly.
 - Browsers have no lock on their storage, so if two tabs save within a few milliseconds, one change may be lost.
@@ -36,7 +46,7 @@ These are **only tested**.
 
 - Which other bargains are listed: whichever wishes you'd rather spare, the smallest way to do that is there, unless three that are no larger are. The list is compared with a plain model that tries every amount, on the 640 homes with up to 20 wanted, and on small markets with many ties.
 - The page passes the right values to the proved rules, and shows their answers. Its wishes, locks, count, bargains and accepted bargains are compared with a plain model after each step of some long sessions. The previews, sentences, cards, orders, histograms, map and advice about locks have examples.
-- The listings, saving, two tabs at once, a tab that hasn't yet heard of another's change, and the layout on a phone.
+- The listings, saving, two tabs at once, a tab that hasn't yet heard of another's change, a tab that's open overnight, the keyboard's ways to use the map, and the layout on a phone.
 
 ## Where the brief was silent
 
@@ -45,7 +55,8 @@ These are **only tested**.
 - Pet policies are a ladder: none, cats, small dogs, large dogs. Each allows those before it.
 - A locked wish can't be moved by hand either. Undo can still tighten one that you locked after a bargain.
 - Bargains are undone from the latest back. Changing a wish by hand takes it out of the accepted bargains, so Undo leaves it as you set it.
-- "Start as" begins a new search with its own wishes and locks, and asks first if you've changed anything.
+- "Start as" begins a new search with its own wishes and locks, and asks first if you've changed anything, or began on an earlier day.
+- A typed amount counts once you press Enter, leave its field or close the drawer.
 - Tabs share one search. If another tab has just changed a wish or the workplace, or locked a wish that a bargain loosens, Accept does nothing but bring the page up to date. So does Undo if its bargain has changed or is no longer the latest, and Lock if its wish has changed.
 - A saved moving date stays on its day, even once that has passed. Each home comes free every 91 days, so the listings never run out.
 - "Today" is the device's day, and an open page follows it within a minute. A bargain's count is for the day that it's accepted on, so if the day has just changed, Accept only brings the page up to date.
