@@ -11,15 +11,6 @@ It's written in Stet, whose pages are experimental, and has only been tried in C
     stet prove          # proves the claims
     stet release        # writes the site to site/dist
 
-## Questions for the owner
-
-The claims permit each of these, and the brief doesn't settle them.
-
-1. **Should locking the commute also lock the workplace?** Today the workplace can still be changed by hand, so the same locked minutes then allow other homes.
-2. **Should a bargain still be undoable once its wish has been moved by hand?** Today one nudge of the slider drops that concession from the accepted bargains, even if it's nudged back, and the earlier amount is forgotten. Undo could instead go back through changes by hand too.
-3. **Should a moving date that has passed move up by itself?** Today it stays, and nothing matches. Dates have no year, and a phone only says "has passed" inside the drawer.
-4. **Should the page say when it can't read a saved search?** Today it quietly shows the first example. It also accepts a save whose wishes were loosened by editing it, after which Undo takes back more than it says. Refusing that save would lose the whole search.
-
 ## The rules that it keeps
 
 These are **proved**, for any listings, wishes, locks and number of homes wanted.
@@ -53,12 +44,19 @@ These are **only tested**.
 - "Few" means fewer than the number of homes that you'd like, which starts at 5. The list has about three of the smallest steps, and up to three ways to reach that number, or to get as near as your locks allow. If they allow too few, the page says what each lock costs.
 - "Smallest" needs a rate of exchange. A bedroom counts as $300 a month, a step of the pet policy as $250, a minute as $10, a day as $5 and a square foot as $1, and each wish that's touched adds $30.
 - Pet policies are a ladder: none, cats, small dogs, large dogs. Each allows those before it.
-- A locked wish can't be moved by hand either. Undo can still tighten one that you locked after a bargain.
-- Bargains are undone from the latest back. Changing a wish by hand takes it out of the accepted bargains, so Undo leaves it as you set it.
+- A locked wish can't be moved by hand either. Undo can still tighten one that you locked after a bargain. Locking the commute doesn't lock the workplace, since people change jobs.
+- Bargains are undone from the latest back. Each "Agreed" line says what its bargain concedes now, and Undo takes back exactly that.
+- A wish that accepted bargains concede can be changed by hand. They keep their order and their other concessions.
+  - Made looser, the latest bargain that concedes it grows to cover the new amount.
+  - Made stricter, the concessions on it shrink from the latest back, until they end at the new amount. A bargain with nothing left to concede is dropped, and doesn't return. Each amount that a slider is dragged over counts.
+  - Made as strict as it was before them all, or stricter, it leaves the bargains, and Undo keeps the new amount.
+- A wish that no accepted bargain concedes is simply set, and Undo leaves it alone.
 - "Start as" begins a new search with its own wishes and locks, and asks first if you've changed anything, or began on an earlier day.
-- A typed amount counts once you press Enter, leave its field or close the drawer.
+- A typed amount counts once you press Enter, leave its field or close the drawer. The rent may have one leading dollar sign.
 - Tabs share one search. If another tab has just changed a wish or the workplace, or locked a wish that a bargain loosens, Accept does nothing but bring the page up to date. So does Undo if its bargain has changed or is no longer the latest, and Lock if its wish has changed.
-- A saved moving date stays on its day, even once that has passed. Each home comes free every 91 days, so the listings never run out.
+- A saved moving date stays on its day, even once that has passed. While it's before today, a line under the headline says so at every width, and a phone's summary marks it "has passed". Each home comes free every 91 days, so the listings never run out.
+- A date in an earlier year than today's shows its year, as in "Mar 31, 2027". No other date does.
+- If there's a save that can't be read or is turned down, the page shows the first example, and a line says why. The line stays, and the save is left as it is, until you change something or pick a "Start as". A press that changes nothing doesn't count. A readable save that was edited by hand is accepted.
 - "Today" is the device's day, and an open page follows it within a minute. A bargain's count is for the day that it's accepted on, so if the day has just changed, Accept only brings the page up to date.
 
 ## The code
