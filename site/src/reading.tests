@@ -18,6 +18,12 @@ pub fn locks(tab: BrowserTab) -> List<Wish> {
 
 pub fn lock_button(wish: Wish) -> Text { "Lock {wish.label.lower_ascii()}" }
 
+// Types an amount, and leaves its field so that it counts.
+pub fn enter(tab: BrowserTab, field: Str, typed: Str) {
+  tab.type(field, typed)
+  tab.press("tab")
+}
+
 // Turns to each page of the matches, and stays on the last.
 pub fn matches_on_every_page(tab: BrowserTab) -> List<Text> {
   var addresses = matches(tab)

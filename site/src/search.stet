@@ -10,6 +10,8 @@ import ./terms { Terms, Wish }
 pub data Deal { from: Terms, to: Terms }
 pub Deal is Json
 
+fn Deal.concedes(self, wish: Wish) -> Bool { @from.gap(@to, wish) > 0 }
+
 pub type Search {
   pub readonly wishes: Terms,
   pub readonly locks: List<Wish>,
@@ -60,8 +62,7 @@ pub fn Search.toggle_lock(edit self, wish: Wish) {
   if @locks.has(wish) { @locks.retain(other => other != wish) } else { @locks.push(wish) }
 }
 
-// Sets a wish by hand, unless it's locked. That replaces whatever the deals conceded on it, so a
-// later Undo leaves it alone.
+// Sets a wish by hand, unless it's locked. The deals that concede it grow or shrink to end there.
 pub fn Search.set(edit self, wish: Wish, amount: i32) {
   claim keeps_locks(old self, self)
   claim @locks.has(wish) or @wishes.at(wish) == amount
@@ -72,46 +73,40 @@ pub fn Search.set(edit self, wish: Wish, amount: i32) {
     @deals == deals_left(old @deals, wish, amount)
   }
 
-  // However far back Undo goes, it won't take away what was just set.
-  claim @wishes == old @wishes or every deal in @deals { deal.from.at(wish) == amount }
-
   if @locks.has(wish) or @wishes.at(wish) == amount { return }
   @wishes.set(wish, amount)
-  for at, edit deal in @deals {
-    invariant every done in 0..at { @deals[done] == overruled((old @deals)[done], wish, amount) }
-
-    deal.from.set(wish, amount)
+  for edit deal in reverse @deals {
+    had_conceded = deal.concedes(wish)
     deal.to.set(wish, amount)
+    if had_conceded and deal.concedes(wish) { break }
+    deal.from.set(wish, amount)
   }
 
-  prove @deals == (old @deals).map(deal => overruled(deal, wish, amount))
   @deals.retain(deal => deal.from != deal.to)
-  proof deals_left_lead_on(old @deals, old @wishes, wish, amount)
 }
 
 // Each deal keeps its place and its other concessions, and is only dropped if it has none.
 spec fn deals_left(deals: [Deal], wish: Wish, amount: i32) -> [Deal] {
-  deals.map(deal => overruled(deal, wish, amount)).filter(deal => deal.from != deal.to)
+  ending_at(deals, wish, amount).filter(deal => deal.from != deal.to)
 }
 
-spec fn overruled(deal: Deal, wish: Wish, amount: i32) -> Deal {
-  Deal { from: replaced(deal.from, wish, amount), to: replaced(deal.to, wish, amount) }
+// The latest deal that concedes the wish, and began stricter than the amount, now ends at it. Those
+// before that one are as they were, and those after it concede nothing on the wish.
+spec fn ending_at(deals: [Deal], wish: Wish, amount: i32) -> [Deal] {
+  last = deals.last() else return []
+  earlier = deals[..deals.size - 1]
+  to = replaced(last.to, wish, amount)
+  if last.from.gap(last.to, wish) > 0 and last.from.gap(to, wish) > 0 {
+    earlier + [Deal { from: last.from, to }]
+  } else {
+    ending_at(earlier, wish, amount) + [Deal { from: replaced(last.from, wish, amount), to }]
+  }
 }
 
 spec fn replaced(terms: Terms, wish: Wish, amount: i32) -> Terms {
   var changed = terms
   changed.set(wish, amount)
   changed
-}
-
-proof fn deals_left_lead_on(deals: [Deal], wishes: Terms, wish: Wish, amount: i32) {
-  claim if lead_to(deals, wishes) {
-    lead_to(deals_left(deals, wish, amount), replaced(wishes, wish, amount))
-  }
-
-  if deals.last() is some(last) {
-    deals_left_lead_on(deals[..deals.size - 1], last.from, wish, amount)
-  }
 }
 
 // Returns false for a bargain that's out of date, because a wish has since been changed or locked.

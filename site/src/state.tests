@@ -73,8 +73,17 @@ fn Model.apply(edit self, step: Step) {
     :slide(wish, quarter) => {
       amount = amount_at(wish, quarter)
       if @locks.has(wish) or amount == @wishes.at(wish) { return }
+      previous = @wishes.at(wish)
       @wishes.set(wish, amount)
-      for edit earlier in @history { earlier.set(wish, amount) }
+
+      // Undo only goes back to an amount that's stricter than both the previous one and the new
+      // one.
+      for edit earlier in @history {
+        if earlier.at(wish) == previous or earlier.gap(@wishes, wish) < 0 {
+          earlier.set(wish, amount)
+        }
+      }
+
       @history = Set.of(@history).into_list().filter(earlier => earlier != @wishes)
     }
     :lock(wish) => @locks = Wish.all.filter(it => @locks.has(it) != (it == wish))
@@ -160,6 +169,15 @@ test "a pile of deals is undone one at a time, even with every wish locked" {
   steps += Wish.all.filter(wish => wish != :pets).map(wish => Step.lock(wish))
   steps += [:undo, :reload, :undo, :undo]
   expect follow(steps).history.size == 1
+}
+
+test "a pile of deals follows the sliders both ways" {
+  set_time_limit(2m)
+  model = follow([
+    :aim_for(4), :accept(1), :accept(0), :accept(1), :slide(:rent, 2), :slide(:commute, 2),
+    :slide(:area, 1), :reload, :slide(:area, 2), :slide(:commute, 1), :undo, :undo, :undo,
+  ])
+  expect (model.wishes.rent, model.wishes.area, model.wishes.commute) == (1500, 950, 23)
 }
 
 test "a bargain that touches every wish shows them all" {
