@@ -21,6 +21,7 @@ live renter = @saved.value
 pub live search = @renter.search
 pub live workplace = @renter.workplace
 pub live goal = @renter.goal
+pub live has_date_passed = @search.wishes.move_in < @today
 
 // It's none once the renter has changed anything.
 pub live example = Example.all.first_where(it => it.renter(@today) == @renter)

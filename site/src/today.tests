@@ -37,7 +37,65 @@ fn expect_same_after_reload(tab: BrowserTab) {
   expect tab.screen() == screen
 }
 
+// The line under the headline, and the date in a phone's summary.
+fn date_marks(tab: BrowserTab) -> List<Text> { tab.texts(css("#passed, .summary li:last-child")) }
+
+fn marks_once_passed(date: Str) -> List<Text> {
+  ["{date} has passed", "Your moving date, {date}, has passed. No home is free by then."]
+}
+
+// Closes the tab, and opens another in a phone's window some days later.
+fn come_back(tab: BrowserTab, days: Int) -> BrowserTab {
+  tab.close()
+  wait(24h * days)
+  later = open_tab("/")
+  later.resize(390, 800)
+  later
+}
+
+test "a phone says that the moving date has passed for just as long as it's before today" {
+  set_time_limit(2m)
+  tab = open_tab("/")
+  tab.click("Accept: Commute 19 minutes longer")
+  march_31 = come_back(tab, 30)
+  expect date_marks(march_31) == ["Mar 31"] and not march_31.screen().contains("passed")
+  april_1 = come_back(march_31, 1)
+  expect date_marks(april_1) == marks_once_passed("Mar 31")
+
+  april_5 = come_back(april_1, 4)
+  april_5.click("Accept: Pay $20 more and move 9 days later")
+  expect verdict(april_5) == "1 home matches." and date_marks(april_5) == ["Apr 9"]
+  april_5.click("Undo")
+  expect date_marks(april_5) == marks_once_passed("Mar 31")
+}
+
+test "a locked date that has passed is spelled out at every width" {
+  tab = open_tab("/")
+  tab.click("Lock moving date")
+  later = come_back(tab, 31)
+  for width in [320, 820, 1440] {
+    later.resize(width, 800)
+    expect later.is_visible("Your moving date, Mar 31, has passed. No home is free by then.")
+    expect not later.overflows_horizontally(css("html"))
+  }
+}
+
 // A test starts at 09:00 UTC.
+test "an open tab says that the moving date has passed after the renter's midnight" {
+  tab = open_tab_in("Pacific/Honolulu")
+  tab.type("Moving date", tab.attribute("Moving date", "min") else "")
+  tab.resize(390, 800)
+  wait(59m)
+  expect date_marks(tab) == ["Feb 28"]
+  wait(2m)
+  expect date_marks(tab) == marks_once_passed("Feb 28")
+
+  tab.click("Change or lock wishes")
+  tab.type("Moving date", tab.attribute("Moving date", "max") else "")
+  tab.press("escape")
+  expect date_marks(tab) == ["May 30"]
+}
+
 test "a minute into each of the renter's days, an open tab shows what a reload would" {
   set_time_limit(3m)
   (zone, until_midnight) = each(("Pacific/Honolulu", 1h), ("Asia/Kathmandu", 9h + 15m))

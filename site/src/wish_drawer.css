@@ -2,6 +2,7 @@
 ul { display: grid; grid-template-columns: repeat(3, auto); gap: 0.3rem 0.5rem; font-size: 0.85rem }
 li { display: flex; align-items: center; gap: 0.3rem }
 .locked { color: var(--have); font-weight: 700 }
+.passed { display: block; color: var(--offer) }
 
 .drawer { width: min(23rem, 94vw); padding: 0.6rem }
 .drawer > :global(*) { flex: none }

@@ -23,13 +23,17 @@ pub view WishDrawer() {
     <ul aria-label="Summary of your wishes">
       for wish in Wish.all {
         is_locked = state.search.locks.has(wish)
+        has_passed = wish == :move_in and state.has_date_passed
         <li class.locked={is_locked}>
           if is_locked {
             <Icon name={icons.lock}/><span class="sr-only">"Locked: "</span>
           } else {
             <WishIcon wish={wish}/>
           }
-          {amount_text(wish, state.search.wishes.at(wish))}
+          <span>
+            {amount_text(wish, state.search.wishes.at(wish))}
+            if has_passed { <b class="passed">" has passed"</b> }
+          </span>
         </li>
       }
     </ul>

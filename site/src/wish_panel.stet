@@ -28,7 +28,7 @@ view WishControl(wish: Wish) {
         {wish.label}
         if preview.bargain is some(offer) and offer.concessions().has(wish) {
           <small class="stretch">"→ {amount_text(wish, offer.to.at(wish))}"</small>
-        } else if wish == :move_in and @amount < state.today {
+        } else if wish == :move_in and state.has_date_passed {
           <small class="passed">"has passed"</small>
         } else {
           <small>{limit_words(wish)}</small>
