@@ -90,8 +90,8 @@ view Changes(offer: Bargain) {
     for wish in offer.concessions() {
       <li>
         <WishIcon wish={wish}/>
-        "{amount_text(wish, offer.from.at(wish))} → "
-        <b>{amount_text(wish, offer.to.at(wish))}</b>
+        "{amount_text(wish, offer.from.at(wish), state.today)} → "
+        <b>{amount_text(wish, offer.to.at(wish), state.today)}</b>
       </li>
     }
   </ul>

@@ -28,7 +28,7 @@ view HomeCard(home: Home) {
       for wish in Wish.all {
         falls_short = state.search.wishes.gap(home.terms, wish) > 0
         <li class="fact-{wish.name}" class.short={falls_short}>
-          <WishIcon wish={wish}/>{amount_text(wish, home.terms.at(wish))}
+          <WishIcon wish={wish}/>{amount_text(wish, home.terms.at(wish), state.today)}
           if falls_short { <span class="sr-only">" (a concession)"</span> }
         </li>
       }

@@ -125,7 +125,7 @@ fn Model.expect_shown(self, tab: BrowserTab) {
 fn changes(from: Terms, to: Terms) -> List<Text> {
   Wish.all
     .filter(wish => from.at(wish) != to.at(wish))
-    .map(wish => "{amount_text(wish, from.at(wish))} → {amount_text(wish, to.at(wish))}")
+    .map(wish => [from, to].map(terms => amount_text(wish, terms.at(wish), test_day)).join(" → "))
 }
 
 fn follow(steps: [Step]) -> Model {

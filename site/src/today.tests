@@ -69,6 +69,21 @@ test "a phone says that the moving date has passed for just as long as it's befo
   expect date_marks(april_5) == marks_once_passed("Mar 31")
 }
 
+test "a moving date from last year shows its year wherever it appears" {
+  tab = open_tab("/")
+  tab.click("Accept: Commute 19 minutes longer")
+  later = come_back(tab, 401)  // This is April 5, 2028.
+  later.resize(320, 800)
+  expect date_marks(later) == marks_once_passed("Mar 31, 2027")
+  expect not later.overflows_horizontally(css("html"))
+
+  later.resize(1440, 900)
+  expect later.texts(css(".wish-move_in .amount")) == ["Mar 31, 2027"]
+  expect later.attribute("Moving date", "aria-valuetext") == "Mar 31, 2027"
+  later.hover("Accept: Pay $20 more and move 373 days later")
+  expect later.texts(css(".shown .changes li")) == ["$1,500 → $1,520", "Mar 31, 2027 → Apr 7"]
+}
+
 test "a locked date that has passed is spelled out at every width" {
   tab = open_tab("/")
   tab.click("Lock moving date")

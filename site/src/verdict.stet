@@ -8,8 +8,10 @@ pub view Verdict() {
   <div class="verdict">
     <h1 id="verdict" tabindex="-1" aria-live="polite">{headline(state.matches.size)}</h1>
     if state.has_date_passed {
-      date = amount_text(:move_in, state.search.wishes.move_in)
-      <p id="passed" role="status">"Your moving date, {date}, has passed. No home is free by then."</p>
+      date = amount_text(:move_in, state.search.wishes.move_in, state.today)
+      <p id="passed" role="status">
+        "Your moving date, {date}, has passed. No home is free by then."
+      </p>
     }
     // The bargains push the matches out of sight.
     if not state.matches.is_empty() and not state.bargains.is_empty() {

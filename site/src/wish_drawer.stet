@@ -31,7 +31,7 @@ pub view WishDrawer() {
             <WishIcon wish={wish}/>
           }
           <span>
-            {amount_text(wish, state.search.wishes.at(wish))}
+            {amount_text(wish, state.search.wishes.at(wish), state.today)}
             if has_passed { <b class="passed">" has passed"</b> }
           </span>
         </li>

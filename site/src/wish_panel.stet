@@ -27,7 +27,7 @@ view WishControl(wish: Wish) {
       <span class="name">
         {wish.label}
         if preview.bargain is some(offer) and offer.concessions().has(wish) {
-          <small class="stretch">"→ {amount_text(wish, offer.to.at(wish))}"</small>
+          <small class="stretch">"→ {amount_text(wish, offer.to.at(wish), state.today)}"</small>
         } else if wish == :move_in and state.has_date_passed {
           <small class="passed">"has passed"</small>
         } else {
@@ -58,7 +58,7 @@ view Slider(wish: Wish, scale: Scale, amount: Int, is_locked: Bool) {
   <input
     type="range"
     aria-label={wish.label}
-    aria-valuetext={amount_text(wish, amount)}
+    aria-valuetext={amount_text(wish, amount, state.today)}
     min={scale.low}
     max={scale.high}
     step={scale.step}
@@ -96,7 +96,7 @@ view Amount(wish: Wish, amount: Int, is_locked: Bool) {
       <small>{unit}</small>
     </span>
   } else {
-    <span class="amount">{amount_text(wish, amount)}</span>
+    <span class="amount">{amount_text(wish, amount, state.today)}</span>
   }
 }
 

@@ -3,16 +3,20 @@ import time
 import ./terms { Terms, Wish }
 
 // An amount by itself, such as "$1,500" or "2 bedrooms".
-pub fn amount_text(wish: Wish, amount: Int) -> Text {
+pub fn amount_text(wish: Wish, amount: Int, today: Int) -> Text {
   match wish {
-    :rent => "${amount.with_commas()}"
+    :rent => dollars_text(amount)
     :rooms => if amount == 0 { "Studio" } else { amount.with_noun("bedroom", "bedrooms") }
-    :area => "{amount.with_commas()} sq ft"
+    :area => area_text(amount)
     :commute => "{amount} min"
     :pets => pet_policy(amount)
-    :move_in => day_text(amount)
+    :move_in => day_text(amount, today)
   }
 }
+
+fn dollars_text(amount: Int) -> Text { "${amount.with_commas()}" }
+
+fn area_text(amount: Int) -> Text { "{amount.with_commas()} sq ft" }
 
 table pet_policy(level: Int) -> Str {
   0    => "No pets"
@@ -25,11 +29,13 @@ const months: List<Text> = [
   "Jan", "Feb", "Mar", "Apr", "May", "Jun", "Jul", "Aug", "Sep", "Oct", "Nov", "Dec",
 ]
 
-fn day_text(day: Int) -> Text {
-  number = time.DayNumber.of(day) else return "Some day"
-  date = time.Date.from_day_number(number)
-  "{months[date.month - 1]} {date.day}"
+fn day_text(day: Int, today: Int) -> Text {
+  date = date_of(day) else return "Some day"
+  text = "{months[date.month - 1]} {date.day}"
+  if date_of(today) is some(now) and date.year < now.year { "{text}, {date.year}" } else { text }
 }
+
+fn date_of(day: Int) -> time.Date? { time.Date.from_day_number(try time.DayNumber.of(day)) }
 
 // All that a bargain asks, such as "Pay $40 more and move a week later".
 pub fn bargain_text(from: Terms, to: Terms) -> Text {
@@ -41,10 +47,10 @@ pub fn bargain_text(from: Terms, to: Terms) -> Text {
 fn concession_text(wish: Wish, from: Terms, to: Terms) -> Text {
   gap = from.gap(to, wish)
   match wish {
-    :rent => "pay {amount_text(wish, gap)} more"
+    :rent => "pay {dollars_text(gap)} more"
     :rooms if gap == 1 => "give up a bedroom"
     :rooms => "give up {gap} bedrooms"
-    :area => "take {amount_text(wish, gap)} less"
+    :area => "take {area_text(gap)} less"
     :commute => "commute {gap.with_noun("minute", "minutes")} longer"
     :pets => "bring no {pets_left_out(to.pets)}"
     :move_in => "move {delay_text(gap)} later"

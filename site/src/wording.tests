@@ -1,12 +1,20 @@
 import ./samples { wanted }
 
-expect Wish.all.map(wish => amount_text(wish, wanted.at(wish)))
+expect Wish.all.map(wish => amount_text(wish, wanted.at(wish), 0))
   == ["$1,500", "2 bedrooms", "700 sq ft", "30 min", "Cats OK", "Apr 11"]
 
-expect amount_text(:rooms, 0) == "Studio"
+expect amount_text(:rooms, 0, 0) == "Studio"
 
-expect [0, 2, 3].map(level => amount_text(:pets, level))
+expect [0, 2, 3].map(level => amount_text(:pets, level, 0))
   == ["No pets", "Small dogs OK", "Large dogs OK"]
+
+test "only a date in an earlier year than today's shows its year" {
+  new_year = 21_184  // This is January 1, 2028.
+  expect amount_text(:move_in, new_year - 1, new_year) == "Dec 31, 2027"
+  expect amount_text(:move_in, new_year - 365, new_year - 1) == "Jan 1"
+  expect amount_text(:move_in, new_year, new_year) == "Jan 1"
+  expect amount_text(:move_in, new_year, new_year - 1) == "Jan 1"
+}
 
 test "a bargain is put as one sentence" {
   cases: List<(Terms, Text)> = [
