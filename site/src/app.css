@@ -12,6 +12,7 @@ header { grid-column: 1 / -1; display: flex; flex-wrap: wrap; align-items: cente
 .logo { display: flex; align-items: center; gap: 0.4rem; color: var(--have); font: 700 1.5rem var(--font-heading) }
 
 main { display: grid; grid-template-columns: minmax(0, 1fr); gap: 1.25rem }
+#lost { padding: 0.6rem 0.9rem; border-radius: 14px; background: var(--offer-soft) }
 .right { position: sticky; top: 1rem; max-height: calc(100dvh - 2rem); overflow-y: auto }
 .right { margin: -4px; padding: 4px } /* This leaves room for a focus ring. */
 

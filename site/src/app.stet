@@ -62,6 +62,9 @@ view Page() {
     </header>
     <aside class="left"><WishPanel/></aside>
     <main>
+      if state.is_save_lost {
+        <p id="lost" role="status">"Your saved search couldn’t be read, so this is an example."</p>
+      }
       <WishDrawer/>
       <Verdict/>
       <DealList/>

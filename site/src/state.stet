@@ -1,4 +1,5 @@
 // What the page knows, and each way in which that can change.
+import json
 import locale
 import storage
 import time
@@ -12,11 +13,17 @@ import ./scale { Scale }
 import ./search { Deal }
 import ./terms { Wish }
 
+const save_key = "renter"
+
 pub var today = local_day(Clock.now())
 
 // The accepted bargains are saved with the wishes, so Undo is right after a reload and in any tab.
-live saved = storage.slot("renter", Example.couple.renter(@today))
+live saved = storage.slot(save_key, Example.couple.renter(@today))
 live renter = @saved.value
+
+// Whether the first example is standing in for a save that can't be read. A tab that was open
+// before the damage still has its search, and one whose storage is full has its changes.
+pub live is_save_lost = @saved.is_unreadable and @saved.found is none
 
 pub live search = @renter.search
 pub live workplace = @renter.workplace
@@ -44,13 +51,20 @@ task follow_the_day {
   }
 }
 
+type Unchanged {}
+
 // Every change but "Start as" goes through here, so the claims in app.stet cover them all.
 fn change(make_change: pure fn(edit Renter)) {
+  @saved.read_again()
+  is_lost = @is_save_lost
   @saved.change(it => {
     earlier = copy it
     make_change(edit it)
     note_change(earlier, it)
-  })
+
+    // Unless this fails, the slot takes the untouched example for a search that it has found.
+    if is_lost and it == earlier { fail Unchanged {} }
+  }) catch Unchanged(_) {}
 }
 
 // This does nothing but show those claims the renter before and after a change.
@@ -94,4 +108,9 @@ pub fn has_own_search() -> Bool {
 pub fn start_as(chosen: Example) {
   update_today()
   @saved.set(chosen.renter(@today))
+
+  // The slot won't replace a save that it can't read with the example that was standing in for it.
+  if @saved.is_unreadable and not @saved.has_failed {
+    _ = Storage.set(:local, save_key, json.encode(@renter))
+  }
 }

@@ -1,0 +1,88 @@
+// The page when there's a save that it can't use.
+import test_tabs { BrowserTab, open_tab, wait }
+import ./reading { enter, verdict }
+
+with test_tabs
+
+const line = "Your saved search couldn’t be read, so this is an example."
+
+fn open_tab_on(save: Str) -> BrowserTab {
+  tab = open_tab("/")
+  tab.store(:local, "renter", save)
+  tab.reload()
+  tab
+}
+
+test "a save that can't be read is mentioned until a bargain is accepted" {
+  tab = open_tab("/")
+  expect not tab.is_visible(line)
+  tab.store(:local, "renter", "junk")
+  tab.reload()
+  expect tab.is_visible(line) and tab.stored(:local, "renter") == "junk"
+  expect tab.attribute("A couple with a cat", "aria-pressed") == "true"
+  tab.click("Accept: Take 50 sq ft less")
+  expect not tab.is_visible(line)
+  tab.reload()
+  expect verdict(tab) == "1 home matches." and not tab.is_visible(line)
+}
+
+test "a save that's empty, cut short or turned down is mentioned, but not one that's accepted" {
+  tab = open_tab("/")
+  tab.click("Accept: Take 50 sq ft less")
+  saved = tab.stored(:local, "renter") else panic("nothing was saved")
+  cases: List<(Text, Bool)> = [
+    ("", true),
+    (saved.first_bytes(40), true),
+    (saved.replace(`"area":850`, `"area":700`), true),
+    (saved.replace(`"area":800`, `"area":700`), false),
+  ]
+  for (save, is_lost) in cases {
+    tab.store(:local, "renter", save)
+    tab.reload()
+    expect tab.is_visible(line) == is_lost and tab.stored(:local, "renter") == save
+  }
+}
+
+test "any change or example ends the line, in every tab" {
+  set_time_limit(2m)
+  (tab, other) = (open_tab_on("junk"), open_tab("/"))
+  expect other.is_visible(line)
+  match each(0..6) {
+    0 => tab.click("Lock rent")
+    1 => tab.type("Rent", "1600")
+    2 => tab.type("Workplace", "To the harbor")
+    3 => tab.click("10 homes")
+    4 => tab.click("A couple with a cat")
+    else => tab.click("A student")
+  }
+
+  expect not tab.is_visible(line) and not other.is_visible(line)
+  tab.reload()
+  expect not tab.is_visible(line)
+}
+
+test "whatever changes nothing leaves the line and the save" {
+  tab = open_tab_on("junk")
+  tab.click("Preview: Take 50 sq ft less")
+  tab.click("5 homes")
+  enter(tab, "Rent in $/mo", "1,500")
+  wait(24h)
+  expect tab.is_visible(line) and tab.stored(:local, "renter") == "junk"
+}
+
+test "a tab that was open before the damage keeps its search, and doesn't call it an example" {
+  tab = open_tab("/")
+  tab.click("Accept: Take 50 sq ft less")
+  tab.store(:local, "renter", "junk")
+  expect verdict(tab) == "1 home matches." and not tab.is_visible(line)
+}
+
+test "changes end the line and add up, even if they can't be saved" {
+  tab = open_tab_on("junk")
+  tab.set_storage_full(true)
+  tab.click("Accept: Take 50 sq ft less")
+  expect not tab.is_visible(line)
+  tab.type("Rent", "1510")
+  expect not tab.is_visible(line)
+  expect (tab.value("Rent"), tab.value("Floor area")) == ("1510", "800")
+}
