@@ -1,5 +1,6 @@
 import icons { Icon }
 import ./city { Workplace }
+import ./dollars { Dollars }
 import ./histogram { Histogram }
 import ./preview
 import ./scale { Scale }
@@ -86,13 +87,24 @@ table typed_unit(wish: Wish) -> Str? {
 view Amount(wish: Wish, amount: Int, is_locked: Bool) {
   if typed_unit(wish) is some(unit) {
     <span class="amount">
-      <input
-        inputmode="numeric"
-        aria-label="{wish.label} in {unit}"
-        disabled={is_locked}
-        value={amount}
-        on.change={state.set_wish(wish, value)}
-      />
+      label = "{wish.label} in {unit}"
+      if wish == :rent {
+        <input
+          inputmode="numeric"
+          aria-label={label}
+          disabled={is_locked}
+          value={Dollars { amount }}
+          on.change={state.set_wish(wish, value.amount)}
+        />
+      } else {
+        <input
+          inputmode="numeric"
+          aria-label={label}
+          disabled={is_locked}
+          value={amount}
+          on.change={state.set_wish(wish, value)}
+        />
+      }
       <small>{unit}</small>
     </span>
   } else {

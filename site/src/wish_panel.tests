@@ -1,5 +1,5 @@
 import test_tabs { css, open_tab }
-import ./reading { deals, lock_button, locks }
+import ./reading { deals, enter, lock_button, locks }
 
 with test_tabs
 
@@ -43,6 +43,22 @@ test "a typed amount is kept on the scale, and nonsense is turned down" {
     tab.press("tab")
     expect tab.value("Rent in $/mo") == kept and tab.value("Rent") == kept
   }
+}
+
+test "a rent may have one dollar sign, and Undo leaves it alone if no bargain concedes it" {
+  tab = open_tab("/")
+  tab.click("Accept: Take 50 sq ft less")
+  enter(tab, "Rent in $/mo", "$1,600")
+  expect tab.value("Rent") == "1600" and deals(tab) == ["Agreed: Take 50 sq ft less"]
+  tab.click("Undo")
+  expect (tab.value("Rent"), tab.value("Floor area")) == ("1600", "850")
+  for typed in ["$", "$$1700"] {
+    enter(tab, "Rent in $/mo", typed)
+    expect tab.value("Rent in $/mo") == "1600" and tab.value("Rent") == "1600"
+  }
+
+  enter(tab, "Floor area in sq ft", "$900")
+  expect tab.value("Floor area") == "850"
 }
 
 test "an amount that's typed and then locked at once is kept" {
