@@ -31,6 +31,8 @@ pub type Search {
   claim every method {
     if lead_to(old @deals, old @wishes) { lead_to(@deals, @wishes) }
   }
+  // Only a change by hand affects where undoing every deal would lead.
+  claim every method except [set] { origin(@deals, @wishes) == origin(old @deals, old @wishes) }
 
 pub Search is Json
 
@@ -53,6 +55,9 @@ spec fn lead_to(deals: [Deal], wishes: Terms) -> Bool {
   last.to == wishes and lead_to(deals[..deals.size - 1], last.from)
 }
 
+// The wishes once every deal has been undone.
+spec fn origin(deals: [Deal], wishes: Terms) -> Terms { deals.first()?.from else wishes }
+
 pub fn Search.toggle_lock(edit self, wish: Wish) {
   claim @wishes == old @wishes and @deals == old @deals
   claim every other: Wish {
@@ -73,16 +78,46 @@ pub fn Search.set(edit self, wish: Wish, amount: i32) {
     @deals == deals_left(old @deals, wish, amount)
   }
 
+  claim if lead_to(old @deals, old @wishes) {
+    keeps_way_back(old @deals, old @wishes, @deals, @wishes)
+  }
+
   if @locks.has(wish) or @wishes.at(wish) == amount { return }
   @wishes.set(wish, amount)
-  for edit deal in reverse @deals {
+  for at, edit deal in reverse @deals {
+    invariant ending_at(old @deals, wish, amount)
+      == ending_at((old @deals)[..at], wish, amount) + @deals[at..]
+    invariant every done in at..@deals.size {
+      @deals[done].from == replaced((old @deals)[done].from, wish, amount)
+    }
+
     had_conceded = deal.concedes(wish)
     deal.to.set(wish, amount)
     if had_conceded and deal.concedes(wish) { break }
     deal.from.set(wish, amount)
   }
 
+  prove @deals == ending_at(old @deals, wish, amount)
+  prove every later in 0..@deals.size {
+    every earlier in 0..later { @deals[later].from.admits(@deals[earlier].from) }
+  }
+
   @deals.retain(deal => deal.from != deal.to)
+  proof deals_left_lead_on(old @deals, old @wishes, wish, amount)
+}
+
+// So long as a wish stays looser than it was before the deals, undoing them all brings that amount
+// back. Any other wish stays as it now is, however far back Undo goes.
+spec fn keeps_way_back(deals: [Deal], wishes: Terms, new_deals: [Deal], new_wishes: Terms) -> Bool {
+  start = origin(deals, wishes)
+  every wish: Wish {
+    origin(new_deals, new_wishes).at(wish)
+      == if start.gap(wishes, wish) > 0 and start.gap(new_wishes, wish) > 0 {
+        start.at(wish)
+      } else {
+        new_wishes.at(wish)
+      }
+  }
 }
 
 // Each deal keeps its place and its other concessions, and is only dropped if it has none.
@@ -107,6 +142,32 @@ spec fn replaced(terms: Terms, wish: Wish, amount: i32) -> Terms {
   var changed = terms
   changed.set(wish, amount)
   changed
+}
+
+proof fn deals_left_lead_on(deals: [Deal], wishes: Terms, wish: Wish, amount: i32) {
+  require every deal in deals { wishes.admits(deal.from) }
+  require every later in 0..deals.size {
+    every earlier in 0..later { deals[later].from.admits(deals[earlier].from) }
+  }
+
+  spec left = deals_left(deals, wish, amount)
+  spec changed = replaced(wishes, wish, amount)
+  claim if lead_to(deals, wishes) { lead_to(left, changed) }
+  claim if lead_to(deals, wishes) { keeps_way_back(deals, wishes, left, changed) }
+
+  if deals.last() is some(last) {
+    deals_left_lead_on(deals[..deals.size - 1], last.from, wish, amount)
+    empty_deals_can_go(deals[..deals.size - 1], last.from)
+  }
+}
+
+proof fn empty_deals_can_go(deals: [Deal], wishes: Terms) {
+  spec left = deals.filter(deal => deal.from != deal.to)
+  claim if lead_to(deals, wishes) {
+    lead_to(left, wishes) and origin(left, wishes) == origin(deals, wishes)
+  }
+
+  if deals.last() is some(last) { empty_deals_can_go(deals[..deals.size - 1], last.from) }
 }
 
 // Returns false for a bargain that's out of date, because a wish has since been changed or locked.
