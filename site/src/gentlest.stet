@@ -191,6 +191,8 @@ fn Hunt.settle(edit self, open: [Wish], limits: Terms, homes: [Terms]) {
 
     var wider = limits
     wider.set(wish, limits.loosened_for(nearest[taken - 1]).at(wish))
+
+    // Any rival that still beats the best is at least as loose as this round.
     prove every rival: Terms {
       if beats(rival, self, limits, homes) { rival.admits(wider) }
     }
