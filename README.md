@@ -22,6 +22,7 @@ These are **proved**, for any listings, wishes, locks and number of homes wanted
 - **The smallest concessions are listed.** Of all the ways to loosen the unlocked wishes, the first bargain is the smallest that adds a home. The list also has the smallest that reaches the number you'd like, or gets as near as your locks allow. "Smallest" goes by the rates below, which a claim spells out.
 - There's always a bargain, unless you have enough homes or your locks allow no more. Each adds at least one home. There are seven at most, all different, with the smallest first.
 - Undo, straight after accepting, puts the wishes back as they were. Later too, it takes back just what the latest bargain still concedes.
+- **A change by hand keeps the way back.** So long as a wish stays looser than it was before your bargains conceded it, undoing them all brings that amount back. Any other wish stays as you set it. The bargains grow and shrink by the rule below.
 - Locking or unlocking a wish changes no other lock, no wish and no accepted bargain. Changing a wish by hand changes no other wish. The accepted bargains keep their order and their other concessions, and one is dropped only if it has none left.
 
 This is **where the proofs stop**.
@@ -30,13 +31,14 @@ This is **where the proofs stop**.
 - The claims about the page, in app.stet, rest on Stet's experimental model of pages, and on `change` in state.stet showing them the search before and after. They say which controls may make a change, but not that a control passes the right wish, amount or bargain, nor what's drawn.
 - A promised count is proved for one set of listings. That the workplace and the day are still the same at Accept is only tested, and so is that Undo and Lock act on what was shown.
 - "Start as" is proved to wait for a yes, unless `has_own_search` says that nothing was changed. That function is only tested.
-- A saved search is **checked each time that it's read**, and turned down if Undo would loosen a wish. One that was edited by hand could still describe its accepted bargains wrongly.
+- A saved search is **checked each time that it's read**, and turned down if Undo would loosen a wish. One that was edited by hand is otherwise accepted, and could describe its accepted bargains wrongly. Undo still loosens nothing there, but may take back more or less than its line says.
 - Browsers have no lock on their storage, so if two tabs save within a few milliseconds, one change may be lost.
 
 These are **only tested**.
 
 - Which other bargains are listed: whichever wishes you'd rather spare, the smallest way to do that is there, unless three that are no larger are. The list is compared with a plain model that tries every amount, on the 640 homes with up to 20 wanted, and on small markets with many ties.
 - The page passes the right values to the proved rules, and shows their answers. Its wishes, locks, count, bargains and accepted bargains are compared with a plain model after each step of some long sessions. The previews, sentences, cards, orders, histograms, map and advice about locks have examples.
+- That the page says when the moving date has passed, and only then. So are the years on dates, the line about a save that couldn't be read, and the reading of a typed rent.
 - The listings, saving, two tabs at once, a tab that hasn't yet heard of another's change, a tab that's open overnight, the keyboard's ways to use the map, and the layout on a phone.
 
 ## Where the brief was silent
@@ -56,7 +58,7 @@ These are **only tested**.
 - Tabs share one search. If another tab has just changed a wish or the workplace, or locked a wish that a bargain loosens, Accept does nothing but bring the page up to date. So does Undo if its bargain has changed or is no longer the latest, and Lock if its wish has changed.
 - A saved moving date stays on its day, even once that has passed. While it's before today, a line under the headline says so at every width, and a phone's summary marks it "has passed". Each home comes free every 91 days, so the listings never run out.
 - A date in an earlier year than today's shows its year, as in "Mar 31, 2027". No other date does.
-- If there's a save that can't be read or is turned down, the page shows the first example, and a line says why. The line stays, and the save is left as it is, until you change something or pick a "Start as". A press that changes nothing doesn't count. A readable save that was edited by hand is accepted.
+- If there's a save that can't be read or is turned down, the page shows the first example, and a line says why. The line stays, and the save is left as it is, until you change something or pick a "Start as". A press that changes nothing doesn't count. A tab that was open before the damage keeps the search that it has, with no such line. A readable save that was edited by hand is accepted.
 - "Today" is the device's day, and an open page follows it within a minute. A bargain's count is for the day that it's accepted on, so if the day has just changed, Accept only brings the page up to date.
 
 ## The code
@@ -68,7 +70,7 @@ It's in site/src, with each file's tests and styles beside it.
 | terms, home, bargain, offers, search | The rules and their claims |
 | gentlest | The search for the smallest concessions, and its claims |
 | proofs/ | The lemmas for gentlest and offers |
-| city, listings, renter, scale, wording | The made-up data, the sliders' ranges and the words |
+| city, listings, renter, scale, wording, dollars | The made-up data, the sliders' ranges, the words and a typed rent |
 | state, preview | What the page knows |
 | app and the rest | The views, and the claims about what their controls may do |
 
