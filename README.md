@@ -43,15 +43,16 @@ These are **only tested**.
 
 ## Where the brief was silent
 
-- "Few" means fewer than the number of homes that you'd like, which starts at 5. The list has about three of the smallest steps, and up to three ways to reach that number, or to get as near as your locks allow. If they allow too few, the page says what each lock costs.
+- "Few" means fewer than the number of homes that you'd like, which starts at 5. The list has about three of the smallest steps, and up to three ways to reach that number, or to get as near as your locks and limits allow. If they allow too few, the page says what each one costs.
 - "Smallest" needs a rate of exchange. A bedroom counts as $300 a month, a step of the pet policy as $250, a minute as $10, a day as $5 and a square foot as $1, and each wish that's touched adds $30.
 - Pet policies are a ladder: none, cats, small dogs, large dogs. Each allows those before it.
 - A locked wish can't be moved by hand either. Undo can still tighten one that you locked after a bargain. Locking the commute doesn't lock the workplace, since people change jobs.
 - Bargains are undone from the latest back. Each "Agreed" line says what its bargain concedes now, and Undo takes back exactly that.
 - A wish that accepted bargains concede can be changed by hand. They keep their order and their other concessions.
   - Made looser, the latest bargain that concedes it grows to cover the new amount.
-  - Made stricter, the concessions on it shrink from the latest back, until they end at the new amount. A bargain with nothing left to concede is dropped, and doesn't return. Each amount that a slider is dragged over counts.
+  - Made stricter, the concessions on it shrink from the latest back, until they end at the new amount. A bargain with nothing left to concede is dropped, and doesn't return.
   - Made as strict as it was before them all, or stricter, it leaves the bargains, and Undo keeps the new amount.
+- One drag of a wish's slider is one change. The page follows the drag, and the accepted bargains end as if the wish had jumped straight to where you let go. That's when it's saved, and when other tabs see it. Each press of a key is a change of its own.
 - A wish that no accepted bargain concedes is simply set, and Undo leaves it alone.
 - "Start as" begins a new search with its own wishes and locks, and asks first if you've changed anything, or began on an earlier day.
 - A typed amount counts once you press Enter, leave its field or close the drawer. The rent may have one leading dollar sign.
@@ -60,6 +61,17 @@ These are **only tested**.
 - A date in an earlier year than today's shows its year, as in "Mar 31, 2027". No other date does.
 - If there's a save that can't be read or is turned down, the page shows the first example, and a line says why. The line stays, and the save is left as it is, until you change something or pick a "Start as". A press that changes nothing doesn't count. A tab that was open before the damage keeps the search that it has, with no such line. A readable save that was edited by hand is accepted.
 - "Today" is the device's day, and an open page follows it within a minute. A bargain's count is for the day that it's accepted on, so if the day has just changed, Accept only brings the page up to date.
+
+## Limits
+
+- Each wish may have a limit, the loosest amount that you'd ever accept. There are none at first. A limit has its wish's range, and can be typed if its wish can. A new one starts at its wish, or at today if the moving date has passed.
+- No wish is ever looser than its limit. A limit that's set stricter than its wish stops at the wish. A wish that's moved past its limit stops at the limit, and accepted bargains grow only that far. Either way, a line under the limit says why, until your next change.
+- A limit changes only when you set, remove or stretch it, or agree to "Start as", which counts it as a change and clears them all. Changing one changes no wish, lock or accepted bargain. While a wish is locked, its limit can't be added, changed or removed.
+- A bargain may reach a limit, but never pass it. Every rule about bargains holds within the limits, so a limit can bring up bargains that weren't listed before.
+- When too few homes are left, the advice's title names your locks, your limits or both, by which you have. Each unlocked wish with a limit has a row, with the smallest stretch of that limit alone that brings another home within reach, if there is one. An Unlock row's count respects every limit, including that wish's own.
+- A limit shows beside its wish, as a mark on its slider, and in a phone's summary. A home's card says which of its facts are past a limit. With no limits, all six wishes fit in a window of 1400 by 900.
+- Limits are saved, and shared between tabs. A search that was saved before there were limits opens with none. A save with a wish past its limit is turned down.
+- If another tab has just set a limit that a bargain passes, Accept only brings the page up to date. So does Stretch if its row would no longer read the same, and so do adding and removing a limit that another tab has just changed.
 
 ## The code
 
