@@ -23,19 +23,19 @@ fn is_added(home: Home, from: Terms, to: Terms) -> Bool {
   to.admits(home.terms) and not from.admits(home.terms)
 }
 
-// The bargain that brings back every home within the limits, and asks no more than those need.
-pub fn Bargain.within(limits: Terms, wishes: Terms, homes: [Home]) -> Bargain {
-  proved require limits.admits(wishes)
-  claim result.from == wishes and limits.admits(result.to)
+// The bargain that brings back every home within the bounds, and asks no more than those need.
+pub fn Bargain.within(bounds: Terms, wishes: Terms, homes: [Home]) -> Bargain {
+  proved require bounds.admits(wishes)
+  claim result.from == wishes and bounds.admits(result.to)
   claim is_honest(result, homes) and is_tight(result)
-  claim matching(homes, result.to) == matching(homes, limits)
-  claim result.added.is_empty() == not homes.any(home => is_added(home, wishes, limits))
+  claim matching(homes, result.to) == matching(homes, bounds)
+  claim result.added.is_empty() == not homes.any(home => is_added(home, wishes, bounds))
 
-  added = homes.filter(home => is_added(home, wishes, limits))
+  added = homes.filter(home => is_added(home, wishes, bounds))
   var needed = wishes
   for at, home in added {
-    // What's needed lies between the wishes and the limits, and admits each home so far.
-    invariant limits.admits(needed) and needed.admits(wishes)
+    // What's needed lies between the wishes and the bounds, and admits each home so far.
+    invariant bounds.admits(needed) and needed.admits(wishes)
     invariant every earlier in added[..at] { needed.admits(earlier.terms) }
 
     // A wish only ever moves to an amount that one of the homes has.
@@ -45,10 +45,10 @@ pub fn Bargain.within(limits: Terms, wishes: Terms, homes: [Home]) -> Bargain {
   }
 
   prove every home in homes {
-    is_added(home, wishes, needed) == is_added(home, wishes, limits)
+    is_added(home, wishes, needed) == is_added(home, wishes, bounds)
   }
 
-  proof filter_same(homes, home => needed.admits(home.terms), home => limits.admits(home.terms))
+  proof filter_same(homes, home => needed.admits(home.terms), home => bounds.admits(home.terms))
   proof counts_add_up(homes, wishes, needed)
   Bargain { from: wishes, to: needed, added }
 }

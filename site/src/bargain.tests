@@ -8,8 +8,8 @@ const street = homes_with([
 ])
 
 test "a bargain asks only what its homes need, and leaves out those that match already" {
-  limits = Terms { ..wanted, rent: 1900, commute: 60, move_in: 130 }
-  bargain = Bargain.within(limits, wanted, street)
+  bounds = Terms { ..wanted, rent: 1900, commute: 60, move_in: 130 }
+  bargain = Bargain.within(bounds, wanted, street)
   expect ids(bargain.added) == [1, 2]
   expect bargain.to == Terms { ..wanted, rent: 1540, move_in: 107 }
   expect bargain.concessions() == [:rent, :move_in]

@@ -9,10 +9,10 @@ test "the gentlest pair needn't include the nearest home" {
     Terms { ..wanted, rent: 1560 },
     Terms { ..wanted, rent: 1570 },
   ]
-  expect gentlest_limits(wanted, homes, [], 1) == Terms { ..wanted, commute: 35 }
-  expect gentlest_limits(wanted, homes, [], 2) == Terms { ..wanted, rent: 1570 }
-  expect gentlest_limits(wanted, homes, [:commute], 1) == Terms { ..wanted, rent: 1560 }
-  expect gentlest_limits(wanted, homes, [:rent], 2) is none
+  expect gentlest_bounds(wanted, homes, [], 1) == Terms { ..wanted, commute: 35 }
+  expect gentlest_bounds(wanted, homes, [], 2) == Terms { ..wanted, rent: 1570 }
+  expect gentlest_bounds(wanted, homes, [:commute], 1) == Terms { ..wanted, rent: 1560 }
+  expect gentlest_bounds(wanted, homes, [:rent], 2) is none
 }
 
 // Tries every group of `count` homes.
@@ -23,10 +23,10 @@ fn least_strain_of_any_group(homes: [Terms], held: [Wish], count: Int) -> Int? {
   groups
     .filter(group => group.size == count)
     .filter_map(group => {
-      var limits = wanted
-      for home in group { limits = limits.loosened_for(home) }
-      if held.any(wish => limits.at(wish) != wanted.at(wish)) { return none }
-      some(strain(wanted, limits))
+      var bounds = wanted
+      for home in group { bounds = bounds.loosened_for(home) }
+      if held.any(wish => bounds.at(wish) != wanted.at(wish)) { return none }
+      some(strain(wanted, bounds))
     })
     .min()
 }
@@ -34,8 +34,8 @@ fn least_strain_of_any_group(homes: [Terms], held: [Wish], count: Int) -> Int? {
 test "it agrees with trying every group of homes" (nearby: List<Nearby>, held: List<Wish>) {
   homes = nearby[..min(nearby.size, 9)].map(it => it.terms())
   for count in 1..=4 {
-    found = gentlest_limits(wanted, homes, held, count)
+    found = gentlest_bounds(wanted, homes, held, count)
     expect found.map(it => strain(wanted, it)) == least_strain_of_any_group(homes, held, count)
-    if found is some(limits) { expect homes.count(home => limits.admits(home)) >= count }
+    if found is some(bounds) { expect homes.count(home => bounds.admits(home)) >= count }
   }
 }

@@ -12,8 +12,8 @@ pub view Histogram(wish: Wish, scale: Scale) {
   live all = scale.tally(wish, @homes)
   live tallest = @all.max() else 0
 
-  fn bars_within(limits: Terms) -> Text {
-    bars_path(scale.tally(wish, @homes.filter(home => limits.gap(home, wish) <= 0)), @tallest)
+  fn bars_within(bounds: Terms) -> Text {
+    bars_path(scale.tally(wish, @homes.filter(home => bounds.gap(home, wish) <= 0)), @tallest)
   }
 
   <svg viewBox="0 0 {@all.size} {height}" preserveAspectRatio="none" aria-hidden="true">

@@ -44,15 +44,15 @@ pub fn offers(homes: [Home], wishes: Terms, locks: [Wish], goal: Size) -> List<B
 
   var listed: List<Bargain> = [Bargain.within(wishes.loosened_for(nearest.terms), wishes, homes)]
   proposed = proposals(reachable.map(home => home.terms), wishes, locks, missing)
-  for at, limits in proposed {
+  for at, bounds in proposed {
     invariant every offer in listed { is_fair(offer, homes, wishes, locks) }
     invariant every done in proposed[..at] { is_covered(done, listed, homes, wishes, locks) }
 
     // Each proposal adds one new bargain at most.
     invariant 1 <= listed.size <= at + 1 and are_distinct(listed)
 
-    if not limits.admits(wishes) or not wishes.can_reach(limits, locks) { continue }
-    offer = Bargain.within(limits, wishes, homes)
+    if not bounds.admits(wishes) or not wishes.can_reach(bounds, locks) { continue }
+    offer = Bargain.within(bounds, wishes, homes)
     if not offer.added.is_empty() and listed.all(other => other.to != offer.to) {
       listed.push(offer)
     }
@@ -81,9 +81,9 @@ fn proposals(homes: [Terms], wishes: Terms, locks: [Wish], missing: Int) -> List
   proved require missing >= 1
     and homes.count(home => wishes.can_reach(home, locks)) == homes.size >= 1
   claim result.size <= 6
-  claim any limits in result { is_gentlest(limits, wishes, homes, locks, 1) }
-  claim any limits in result {
-    is_gentlest(limits, wishes, homes, locks, min(missing, homes.size))
+  claim any bounds in result { is_gentlest(bounds, wishes, homes, locks, 1) }
+  claim any bounds in result {
+    is_gentlest(bounds, wishes, homes, locks, min(missing, homes.size))
   }
 
   alternatives(wishes, homes, locks, 1, bargains_per_size)

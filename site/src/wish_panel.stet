@@ -32,7 +32,7 @@ view WishControl(wish: Wish) {
         } else if wish == :move_in and state.has_date_passed {
           <small class="passed">"has passed"</small>
         } else {
-          <small>{limit_words(wish)}</small>
+          <small>{bound_words(wish)}</small>
         }
       </span>
       <Amount wish={wish} amount={@amount} is_locked={@is_locked}/>
@@ -69,7 +69,7 @@ view Slider(wish: Wish, scale: Scale, amount: Int, is_locked: Bool) {
   />
 }
 
-table limit_words(wish: Wish) -> Str {
+table bound_words(wish: Wish) -> Str {
   :rent or :commute        => "at most"
   :rooms or :area or :pets => "at least"
   :move_in                 => "at the latest"

@@ -5,30 +5,30 @@ spec fn reachable_terms(homes: [Home], wishes: Terms, locks: [Wish]) -> [Terms] 
   within_reach(homes, wishes, locks).map(home => home.terms)
 }
 
-// Every home that some limits add is within reach, if they respect the locks.
-proof fn adds_only_reachable(limits: Terms, homes: [Home], wishes: Terms, locks: [Wish]) {
-  require limits.admits(wishes) and spares(limits, wishes, locks)
-  claim matching(homes, limits).size
-    == matching(homes, wishes).size + admitted(reachable_terms(homes, wishes, locks), limits)
+// Every home that some bounds add is within reach, if they respect the locks.
+proof fn adds_only_reachable(bounds: Terms, homes: [Home], wishes: Terms, locks: [Wish]) {
+  require bounds.admits(wishes) and spares(bounds, wishes, locks)
+  claim matching(homes, bounds).size
+    == matching(homes, wishes).size + admitted(reachable_terms(homes, wishes, locks), bounds)
 
   if homes.size > 0 {
-    adds_only_reachable(limits, homes[..homes.size - 1], wishes, locks)
+    adds_only_reachable(bounds, homes[..homes.size - 1], wishes, locks)
   }
 }
 
-// If the limits respect the locks and add a home, a listed bargain adds as many and asks no more.
+// If the bounds respect the locks and add a home, a listed bargain adds as many and asks no more.
 spec fn is_covered(
-  limits: Terms,
+  bounds: Terms,
   listed: [Bargain],
   homes: [Home],
   wishes: Terms,
   locks: [Wish],
 ) -> Bool {
-  if limits.admits(wishes)
-      and spares(limits, wishes, locks)
-      and matching(homes, limits).size > matching(homes, wishes).size {
+  if bounds.admits(wishes)
+      and spares(bounds, wishes, locks)
+      and matching(homes, bounds).size > matching(homes, wishes).size {
     any offer in listed {
-      limits.admits(offer.to) and matching(homes, offer.to).size == matching(homes, limits).size
+      bounds.admits(offer.to) and matching(homes, offer.to).size == matching(homes, bounds).size
     }
   }
 }
@@ -44,25 +44,25 @@ proof fn gentlest_is_listed(
   spec reachable = reachable_terms(homes, wishes, locks)
 
   require count >= 1 and every offer in listed { offer.from == wishes }
-  require any limits in proposed { is_gentlest(limits, wishes, reachable, locks, count) }
-  require every limits in proposed { is_covered(limits, listed, homes, wishes, locks) }
+  require any bounds in proposed { is_gentlest(bounds, wishes, reachable, locks, count) }
+  require every bounds in proposed { is_covered(bounds, listed, homes, wishes, locks) }
 
   claim any offer in listed {
     is_smallest(offer, homes, locks, matching(homes, wishes).size + count)
   }
 
-  if proposed.first_where(it => is_gentlest(it, wishes, reachable, locks, count)) is some(limits) {
-    adds_only_reachable(limits, homes, wishes, locks)
+  if proposed.first_where(it => is_gentlest(it, wishes, reachable, locks, count)) is some(bounds) {
+    adds_only_reachable(bounds, homes, wishes, locks)
     if listed.first_where(
-      it => limits.admits(it.to) and matching(homes, it.to).size == matching(homes, limits).size
+      it => bounds.admits(it.to) and matching(homes, it.to).size == matching(homes, bounds).size
     ) is some(offer) {
-      gentlest_is_smallest(limits, offer, homes, locks, count)
+      gentlest_is_smallest(bounds, offer, homes, locks, count)
     }
   }
 }
 
 proof fn gentlest_is_smallest(
-  limits: Terms,
+  bounds: Terms,
   offer: Bargain,
   homes: [Home],
   locks: [Wish],
@@ -70,8 +70,8 @@ proof fn gentlest_is_smallest(
 ) {
   spec total = matching(homes, offer.from).size + count
 
-  require is_gentlest(limits, offer.from, reachable_terms(homes, offer.from, locks), locks, count)
-  require limits.admits(offer.to) and matching(homes, offer.to).size >= total
+  require is_gentlest(bounds, offer.from, reachable_terms(homes, offer.from, locks), locks, count)
+  require bounds.admits(offer.to) and matching(homes, offer.to).size >= total
 
   claim is_smallest(offer, homes, locks, total)
 
