@@ -1,8 +1,9 @@
-// A renter's wishes and locks, and the bargains that they've accepted. Other files can only change
-// these through the methods here.
+// A renter's wishes, locks and limits, and the bargains that they've accepted. Other files can only
+// change these through the methods here.
 import json { Json }
 import ./bargain { Bargain }
 import ./home { Home, matching }
+import ./limits { Limits }
 import ./offers { is_fair }
 import ./terms { Terms, Wish }
 
@@ -16,7 +17,10 @@ pub type Search {
   pub readonly wishes: Terms,
   pub readonly locks: List<Wish>,
   pub readonly deals: List<Deal>,
+  pub readonly limits: Limits = Limits {},
 }
+  // No wish is ever looser than its limit.
+  claim @limits.allow(@wishes)
   // Going back through the deals only ever tightens the wishes.
   claim every deal in @deals { @wishes.admits(deal.from) }
   // allow(slow-guard): A person accepts each deal by hand, so there are few.
@@ -28,6 +32,7 @@ pub type Search {
     every wish in old @locks { (old @wishes).gap(@wishes, wish) <= 0 }
   }
   claim every method except [toggle_lock] { @locks == old @locks }
+  claim every method except [set_limit] { @limits == old @limits }
   claim every method {
     if lead_to(old @deals, old @wishes) { lead_to(@deals, @wishes) }
   }
@@ -38,6 +43,7 @@ pub Search is Json
 
 pub fn Search.new(wishes: Terms, locks: [Wish]) -> Search {
   claim result.wishes == wishes and result.locks == locks and result.deals.is_empty()
+  claim every wish: Wish { result.limits.at(wish) is none }
 
   Search { wishes, locks, deals: [] }
 }
@@ -67,21 +73,48 @@ pub fn Search.toggle_lock(edit self, wish: Wish) {
   if @locks.has(wish) { @locks.retain(other => other != wish) } else { @locks.push(wish) }
 }
 
-// Sets a wish by hand, unless it's locked. The deals that concede it grow or shrink to end there.
-pub fn Search.set(edit self, wish: Wish, amount: i32) {
+// Sets or removes a wish's limit, unless the wish is locked. One that's too strict stops at the
+// wish.
+pub fn Search.set_limit(edit self, wish: Wish, asked: i32?) {
+  claim @wishes == old @wishes and @locks == old @locks and @deals == old @deals
+  claim every other: Wish { other == wish or @limits.at(other) == old @limits.at(other) }
+  claim if @locks.has(wish) {
+    @limits == old @limits
+  } else if asked is some(amount) and not replaced(@wishes, wish, amount).admits(@wishes) {
+    @limits.at(wish) == @wishes.at(wish)
+  } else {
+    @limits.at(wish) == asked
+  }
+
+  if @locks.has(wish) { return }
+  wished = @wishes.at(wish)
+  limit = asked.map(amount => if wish.is_looser(wished, amount) { wished } else { amount })
+  @limits = @limits.replacing(wish, limit)
+}
+
+// Sets a wish by hand, as far as its limit allows, unless it's locked. The deals that concede it
+// grow or shrink to end there.
+pub fn Search.set(edit self, wish: Wish, asked: i32) {
   claim keeps_locks(old self, self)
-  claim @locks.has(wish) or @wishes.at(wish) == amount
+  claim @locks.has(wish)
+    or if @limits.allow(replaced(old @wishes, wish, asked)) {
+      @wishes.at(wish) == asked
+    } else {
+      @limits.at(wish) == @wishes.at(wish)
+    }
+
   claim every other: Wish { other == wish or @wishes.at(other) == old @wishes.at(other) }
-  claim if old @locks.has(wish) or old @wishes.at(wish) == amount {
+  claim if old @locks.has(wish) or old @wishes.at(wish) == @wishes.at(wish) {
     identical(self, old self)
   } else {
-    @deals == deals_left(old @deals, wish, amount)
+    @deals == deals_left(old @deals, wish, @wishes.at(wish))
   }
 
   claim if lead_to(old @deals, old @wishes) {
     keeps_way_back(old @deals, old @wishes, @deals, @wishes)
   }
 
+  amount = @limits.stop(wish, asked)
   if @locks.has(wish) or @wishes.at(wish) == amount { return }
   @wishes.set(wish, amount)
   for at, edit deal in reverse @deals {
@@ -170,7 +203,8 @@ proof fn empty_deals_can_go(deals: [Deal], wishes: Terms) {
   if deals.last() is some(last) { empty_deals_can_go(deals[..deals.size - 1], last.from) }
 }
 
-// Returns false for a bargain that's out of date, because a wish has since been changed or locked.
+// Returns false for a bargain that's out of date, because a wish has since been changed, locked or
+// limited to less than it asks.
 pub fn Search.accept(edit self, offer: Bargain) -> Bool {
   claim keeps_locks(old self, self)
   claim if result { offer.from == old @wishes }
@@ -181,7 +215,7 @@ pub fn Search.accept(edit self, offer: Bargain) -> Bool {
 
   is_current =
     offer.from == @wishes and offer.to.admits(@wishes) and @wishes.can_reach(offer.to, @locks)
-  if not is_current { return false }
+  if not is_current or not @limits.allow(offer.to) { return false }
   @deals.push(Deal { from: @wishes, to: offer.to })
   @wishes = offer.to
   true

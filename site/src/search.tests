@@ -112,3 +112,38 @@ test "concessions grow and shrink from the latest back" (
 
   expect search.deals.is_empty()
 }
+
+test "a wish and its limit stop at each other, whichever way the wish bends" {
+  wish = Wish.all[each(0..6)]
+  (stricter, limit) = (loosened(wanted, wish, -1), loosened(wanted, wish, 2))
+  var search = Search(wanted, [])
+  search.set_limit(wish, stricter.at(wish))
+  expect search.limits.at(wish) == wanted.at(wish)
+
+  search.set_limit(wish, limit.at(wish))
+  expect search.accept(Bargain { from: wanted, to: loosened(wanted, wish, 1), added: [] })
+  search.set(wish, loosened(wanted, wish, 3).at(wish))
+  expect search.wishes == limit and search.deals == [Deal { from: wanted, to: limit }]
+  search.undo()
+  expect search.limits.at(wish) == limit.at(wish)
+  search.set_limit(wish, none)
+  expect search == Search(wanted, [])
+}
+
+test "a bargain may reach a limit, but not pass it" {
+  var search = Search(wanted, [])
+  search.set_limit(:rent, 1539)
+  expect not search.accept(first_offer)
+  search.set_limit(:rent, 1540)
+  expect search.accept(first_offer)
+}
+
+test "a locked wish's limit can't be added, changed or removed" {
+  var search = Search(wanted, [:area])
+  search.set_limit(:rent, 1650)
+  search.toggle_lock(:rent)
+  search.set_limit(:area, 600)
+  search.set_limit(:rent, 1700)
+  search.set_limit(:rent, none)
+  expect search.limits == Limits { rent: 1650 }
+}

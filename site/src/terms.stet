@@ -12,6 +12,11 @@ pub table Wish | label: Str {
 
 pub Wish is Json
 
+// Whether a renter gives up more with this amount than with the other.
+pub fn Wish.is_looser(self, amount: Int, other: Int) -> Bool {
+  if self is :rent | :commute | :move_in { amount > other } else { amount < other }
+}
+
 // An amount for each wish. It describes both what a renter asks for and what a home has.
 pub data Terms {
   rent: i32,     // This is in dollars a month.
