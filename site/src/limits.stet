@@ -27,7 +27,9 @@ pub fn Limits.at(self, wish: Wish) -> i32? {
 
 // These limits, with one of them set or removed.
 pub fn Limits.replacing(self, wish: Wish, limit: i32?) -> Limits {
-  claim every other: Wish { result.at(other) == if other == wish { limit } else { @at(other) } }
+  claim every other: Wish {
+    result.at(other) == if other == wish { limit } else { @at(other) }
+  }
 
   match wish {
     :rent => Limits { ..self, rent: limit }

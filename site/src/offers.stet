@@ -2,6 +2,7 @@
 import ./bargain { Bargain, is_honest, is_tight }
 import ./gentlest { admitted, alternatives, is_gentlest, is_way, spares, strain }
 import ./home { Home, matching }
+import ./limits { Limits }
 import ./terms { Terms, Wish }
 
 part proofs/offers
@@ -9,61 +10,88 @@ part proofs/offers
 const bargains_per_size = 3
 
 // The homes that don't match, but that some bargain could bring back.
-pub fn within_reach(homes: [Home], wishes: Terms, locks: [Wish]) -> List<Home> {
-  claim result.size + matching(homes, wishes).size
-    == homes.count(home => locks.all(wish => wishes.gap(home.terms, wish) <= 0))
+pub fn within_reach(homes: [Home], wishes: Terms, locks: [Wish], limits: Limits) -> List<Home> {
+  proved require limits.allow(wishes)
+  claim result.size + matching(homes, wishes).size == homes.count(
+    home => limits.allow(home.terms) and locks.all(wish => wishes.gap(home.terms, wish) <= 0)
+  )
 
-  homes.filter(home => not wishes.admits(home.terms) and wishes.can_reach(home.terms, locks))
+  homes.filter(
+    home => not wishes.admits(home.terms)
+      and wishes.can_reach(home.terms, locks)
+      and limits.allow(home.terms)
+  )
 }
 
 // The bargains for someone who'd like `goal` homes to choose from, gentlest first.
-pub fn offers(homes: [Home], wishes: Terms, locks: [Wish], goal: Size) -> List<Bargain> {
-  claim every offer in result { is_fair(offer, homes, wishes, locks) }
+pub fn offers(
+  homes: [Home],
+  wishes: Terms,
+  locks: [Wish],
+  limits: Limits,
+  goal: Size,
+) -> List<Bargain> {
+  proved require limits.allow(wishes)
+  claim every offer in result { is_fair(offer, homes, wishes, locks, limits) }
   claim every offer in result {
     every other in result { not undercuts(other, offer) }
   }
 
-  // Nobody is left without an offer, unless they have enough homes or their locks allow no more.
+  // Nobody is left without an offer, unless they have enough homes, or their locks and limits allow
+  // no more.
   claim result.is_empty()
-    == (matching(homes, wishes).size >= goal or within_reach(homes, wishes, locks).is_empty())
+    == (matching(homes, wishes).size >= goal
+      or within_reach(homes, wishes, locks, limits).is_empty())
 
   // The first is the smallest concession that adds a home. Another, or the same one, is the
-  // smallest that reaches the goal, or gets as near as the locks allow.
+  // smallest that reaches the goal, or gets as near as the locks and limits allow.
   spec now = matching(homes, wishes).size
-  spec target = min(goal, now + within_reach(homes, wishes, locks).size)
-  claim result.is_empty() or is_smallest(result[0], homes, locks, now + 1)
-  claim result.is_empty() or any offer in result { is_smallest(offer, homes, locks, target) }
+  spec target = min(goal, now + within_reach(homes, wishes, locks, limits).size)
+  claim result.is_empty() or is_smallest(result[0], homes, locks, limits, now + 1)
+  claim result.is_empty()
+    or any offer in result { is_smallest(offer, homes, locks, limits, target) }
 
   // The list is short and in order, and has no bargain twice.
   claim result.size <= 7 and is_gentlest_first(result, wishes) and are_distinct(result)
 
   missing = goal - matching(homes, wishes).size
   if missing <= 0 { return [] }
-  reachable = within_reach(homes, wishes, locks)
+  reachable = within_reach(homes, wishes, locks, limits)
   nearest = reachable.min_by(home => strain(wishes, home.terms)) else return []
 
   var listed: List<Bargain> = [Bargain.within(wishes.loosened_for(nearest.terms), wishes, homes)]
   proposed = proposals(reachable.map(home => home.terms), wishes, locks, missing)
   for at, bounds in proposed {
-    invariant every offer in listed { is_fair(offer, homes, wishes, locks) }
-    invariant every done in proposed[..at] { is_covered(done, listed, homes, wishes, locks) }
+    invariant every offer in listed { is_fair(offer, homes, wishes, locks, limits) }
+    invariant every done in proposed[..at] {
+      is_covered(done, listed, homes, wishes, locks, limits)
+    }
 
     // Each proposal adds one new bargain at most.
     invariant 1 <= listed.size <= at + 1 and are_distinct(listed)
 
     if not bounds.admits(wishes) or not wishes.can_reach(bounds, locks) { continue }
+    if not limits.allow(bounds) { continue }
     offer = Bargain.within(bounds, wishes, homes)
     if not offer.added.is_empty() and listed.all(other => other.to != offer.to) {
       listed.push(offer)
     }
   }
 
-  proof gentlest_is_listed(proposed, listed, homes, wishes, locks, 1)
-  proof gentlest_is_listed(proposed, listed, homes, wishes, locks, min(missing, reachable.size))
+  proof gentlest_is_listed(proposed, listed, homes, wishes, locks, limits, 1)
+  proof gentlest_is_listed(
+    proposed,
+    listed,
+    homes,
+    wishes,
+    locks,
+    limits,
+    min(missing, reachable.size),
+  )
   sort_gentlest_first(edit listed, wishes)
-  prove every offer in listed { is_fair(offer, homes, wishes, locks) }
-  proof first_is_smallest(listed, homes, wishes, locks)
-  proof none_is_undercut(listed, homes, wishes, locks)
+  prove every offer in listed { is_fair(offer, homes, wishes, locks, limits) }
+  proof first_is_smallest(listed, homes, wishes, locks, limits)
+  proof none_is_undercut(listed, homes, wishes, locks, limits)
   listed
 }
 
@@ -90,22 +118,36 @@ fn proposals(homes: [Terms], wishes: Terms, locks: [Wish], missing: Int) -> List
     + alternatives(wishes, homes, locks, min(missing, homes.size), bargains_per_size)
 }
 
-pub spec fn is_fair(offer: Bargain, homes: [Home], wishes: Terms, locks: [Wish]) -> Bool {
+pub spec fn is_fair(
+  offer: Bargain,
+  homes: [Home],
+  wishes: Terms,
+  locks: [Wish],
+  limits: Limits,
+) -> Bool {
   offer.from == wishes
     and offer.added.size > 0
     and is_honest(offer, homes)
     and is_tight(offer)
+    and limits.allow(offer.to)
     and every wish in locks { offer.to.at(wish) == wishes.at(wish) }
 }
 
-// The offer leaves `total` homes or more. No other way to loosen the unlocked wishes, listed or
-// not, does that with less strain.
-spec fn is_smallest(offer: Bargain, homes: [Home], locks: [Wish], total: Int) -> Bool {
+// The offer leaves `total` homes or more. No other way to loosen the unlocked wishes within their
+// limits, listed or not, does that with less strain.
+spec fn is_smallest(
+  offer: Bargain,
+  homes: [Home],
+  locks: [Wish],
+  limits: Limits,
+  total: Int,
+) -> Bool {
   opaque
 
   matching(homes, offer.to).size >= total and every rival: Terms {
     if rival.admits(offer.from)
         and spares(rival, offer.from, locks)
+        and limits.allow(rival)
         and matching(homes, rival).size >= total {
       strain(offer.from, offer.to) <= strain(offer.from, rival)
     }

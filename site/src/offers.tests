@@ -14,25 +14,33 @@ const street = homes_with([
 ])
 
 test "the smallest steps and the ways to the goal are listed together, gentlest first" {
-  listed = offers(street, wanted, [], 2)
+  listed = offers(street, wanted, [], Limits {}, 2)
   expect listed.map(offer => ids(offer.added)) == [[1], [2], [0, 1], [3, 4]]
   expect listed[2].to == Terms { ..wanted, rent: 1540, move_in: 107 }
 }
 
 test "if the locks put the goal out of reach, one bargain brings back all that they allow" {
-  listed = offers(street, wanted, [:rent], 20)
+  listed = offers(street, wanted, [:rent], Limits {}, 20)
   expect listed.map(offer => ids(offer.added)) == [[2], [3, 4], [2, 3, 4]]
 }
 
+test "a bargain may reach a limit, but never passes it" {
+  expect offers(street, wanted, [], Limits { rent: 1540 }, 2).map(offer => ids(offer.added))
+    == [[1], [2], [0, 1], [3, 4]]
+  expect offers(street, wanted, [], Limits { rent: 1539 }, 2).map(offer => ids(offer.added))
+    == [[1], [2], [1, 2], [3, 4]]
+  expect offers(street, wanted, [:rooms], Limits { rent: 1519, commute: 37 }, 2).is_empty()
+}
+
 test "nothing is offered with enough homes, no homes or every wish locked" {
-  expect offers(street, Terms { ..wanted, rooms: 1 }, [], 2).is_empty()
-  expect offers([], wanted, [], 5).is_empty()
-  expect offers(street, wanted, Wish.all, 5).is_empty()
+  expect offers(street, Terms { ..wanted, rooms: 1 }, [], Limits {}, 2).is_empty()
+  expect offers([], wanted, [], Limits {}, 5).is_empty()
+  expect offers(street, wanted, Wish.all, Limits {}, 5).is_empty()
 }
 
 test "asking one unit less on any wish loses a home" (nearby: List<Nearby>, locks: List<Wish>) {
   homes = homes_with(nearby.map(it => it.terms()))
-  listed = offers(homes, wanted, locks, 5)
+  listed = offers(homes, wanted, locks, Limits {}, 5)
   for offer in listed {
     expect listed.count(other => other.added == offer.added) == 1
     for wish in offer.concessions() {
@@ -78,9 +86,19 @@ fn every_choice_of_wishes() -> List<List<Wish>> {
 
 // Whichever wishes a renter would rather spare, the gentlest way to do that is listed, unless three
 // that are no harder are. That goes for one more home, and for all those that are missing.
-fn expect_no_better_way(homes: [Home], wishes: Terms, locks: [Wish], goal: Goal) {
-  listed = offers(homes, wishes, locks, goal)
-  market = homes.map(home => costs(wishes, home.terms)).filter(home => spares_all(home, locks))
+fn expect_no_better_way(
+  homes: [Home],
+  wishes: Terms,
+  locks: [Wish],
+  goal: Goal,
+  limits: Limits = Limits {},
+) {
+  listed = offers(homes, wishes, locks, limits, goal)
+  expect listed.all(offer => is_within(offer.to, limits))
+  market = homes
+    .filter(home => is_within(home.terms, limits))
+    .map(home => costs(wishes, home.terms))
+    .filter(home => spares_all(home, locks))
   now = market.count(home => home.sum() == 0)
   target = min(goal, market.size)
   expect listed.is_empty() == (now >= target)
@@ -100,19 +118,26 @@ fn expect_no_better_way(homes: [Home], wishes: Terms, locks: [Wish], goal: Goal)
   }
 }
 
+fn is_within(terms: Terms, limits: Limits) -> Bool {
+  Wish.all.all(wish => {
+    limit = limits.at(wish) else return true
+    if wish is :rooms | :area | :pets { terms.at(wish) >= limit } else { terms.at(wish) <= limit }
+  })
+}
+
 fn spares_all(way: [Int], wishes: [Wish]) -> Bool { wishes.all(wish => way[Int(wish)] == 0) }
 
 test "no better way is left out of a small market with many ties" (
   nearby: List<Nearby>,
   lock: Wish?,
   goal: Goal,
+  loosest: Nearby,
+  limited: List<Wish>,
 ) {
-  expect_no_better_way(
-    homes_with(nearby.map(it => it.terms())),
-    wanted,
-    Wish.all.filter(wish => wish == lock),
-    goal,
-  )
+  homes = homes_with(nearby.map(it => it.terms()))
+  locks = Wish.all.filter(wish => wish == lock)
+  expect_no_better_way(homes, wanted, locks, goal)
+  expect_no_better_way(homes, wanted, locks, goal, limits: loosest.limits_on(limited))
 }
 
 test "no better way is left out of the whole city" {
@@ -142,5 +167,14 @@ test "no better way is left out wherever the sliders are" (
     if rng.below(5) == 0 { locks.push(wish) }
   }
 
-  expect_no_better_way(listings(workplace, day), wishes, locks, goal)
+  homes = listings(workplace, day)
+  expect_no_better_way(homes, wishes, locks, goal)
+
+  var limits = Limits {}
+  for wish in Wish.all {
+    loosest = wishes.loosened_for(homes[rng.below(homes.size)].terms)
+    if rng.below(2) == 0 { limits = limits.replacing(wish, loosest.at(wish)) }
+  }
+
+  expect_no_better_way(homes, wishes, locks, goal, limits: limits)
 }

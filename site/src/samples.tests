@@ -1,6 +1,7 @@
 // Wishes and homes that several tests share.
 import ./home { Home }
-import ./terms { Terms }
+import ./limits { Limits }
+import ./terms { Terms, Wish }
 
 pub const wanted = Terms { rent: 1500, rooms: 2, area: 700, commute: 30, pets: 1, move_in: 100 }
 
@@ -24,4 +25,14 @@ pub fn Nearby.terms(self) -> Terms {
     pets: wanted.pets - @pets,
     move_in: wanted.move_in + 14 * @days,
   }
+}
+
+// Limits on some of `wanted`'s wishes, which let them bend just as far as this home needs.
+pub fn Nearby.limits_on(self, limited: [Wish]) -> Limits {
+  var limits = Limits {}
+  for wish in limited {
+    limits = limits.replacing(wish, wanted.loosened_for(@terms()).at(wish))
+  }
+
+  limits
 }

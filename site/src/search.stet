@@ -238,7 +238,7 @@ pub fn Search.undo(edit self) {
 // Any bargain that `offers` lists can be accepted. It then yields exactly the number of homes that
 // it promised, which are those that it previewed and those that matched before.
 pub proof fn keeps_its_promise(search: Search, offer: Bargain, homes: [Home]) {
-  require is_fair(offer, homes, search.wishes, search.locks)
+  require is_fair(offer, homes, search.wishes, search.locks, search.limits)
 
   spec wishes = accepted(search, offer).wishes
   claim matching(homes, wishes).size == matching(homes, search.wishes).size + offer.added.size

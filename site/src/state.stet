@@ -35,7 +35,7 @@ pub live example = Example.all.first_where(it => it.renter(@today) == @renter)
 
 pub live homes = listings(@workplace, @today)
 pub live matches = matching(@homes, @search.wishes)
-pub live bargains = offers(@homes, @search.wishes, @search.locks, @goal)
+pub live bargains = offers(@homes, @search.wishes, @search.locks, @search.limits, @goal)
 
 fn local_day(now: Moment) -> i32 {
   i32((locale.local_date(now) else time.date(now)).day_number())

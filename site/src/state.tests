@@ -1,6 +1,7 @@
 // Uses the page beside a plain model of README.md's rules, and reads it all back after each step.
 import random { Rng }
 import test_tabs { BrowserTab, css, open_tab }
+import ./limits { Limits }
 import ./reading { deals, lock_button, locks, test_day, verdict }
 import ./terms { Terms }
 import ./wording { amount_text, bargain_text, homes_text }
@@ -30,6 +31,7 @@ data Model {
     move_in: test_day + 30,
   },
   locks: List<Wish> = [:pets],
+  limits: Limits = Limits {},
   workplace: Workplace = :city_hall,
   goal: Goal = 5,
   // These are the wishes that Undo would go back to, oldest first.
@@ -37,7 +39,7 @@ data Model {
 }
 
 fn Model.offers(self) -> List<Bargain> {
-  offers(listings(@workplace, test_day), @wishes, @locks, @goal)
+  offers(listings(@workplace, test_day), @wishes, @locks, @limits, @goal)
 }
 
 fn Model.chosen_offer(self, choice: u8) -> Bargain? {

@@ -1,31 +1,41 @@
 // Why the listed bargains are the smallest, and why none of them undercuts another.
 part of offers
 
-spec fn reachable_terms(homes: [Home], wishes: Terms, locks: [Wish]) -> [Terms] {
-  within_reach(homes, wishes, locks).map(home => home.terms)
+spec fn reachable_terms(homes: [Home], wishes: Terms, locks: [Wish], limits: Limits) -> [Terms] {
+  within_reach(homes, wishes, locks, limits).map(home => home.terms)
 }
 
-// Every home that some bounds add is within reach, if they respect the locks.
-proof fn adds_only_reachable(bounds: Terms, homes: [Home], wishes: Terms, locks: [Wish]) {
-  require bounds.admits(wishes) and spares(bounds, wishes, locks)
+// Every home that some bounds add is within reach, if they respect the locks and limits.
+proof fn adds_only_reachable(
+  bounds: Terms,
+  homes: [Home],
+  wishes: Terms,
+  locks: [Wish],
+  limits: Limits,
+) {
+  require bounds.admits(wishes) and spares(bounds, wishes, locks) and limits.allow(bounds)
   claim matching(homes, bounds).size
-    == matching(homes, wishes).size + admitted(reachable_terms(homes, wishes, locks), bounds)
+    == matching(homes, wishes).size
+      + admitted(reachable_terms(homes, wishes, locks, limits), bounds)
 
   if homes.size > 0 {
-    adds_only_reachable(bounds, homes[..homes.size - 1], wishes, locks)
+    adds_only_reachable(bounds, homes[..homes.size - 1], wishes, locks, limits)
   }
 }
 
-// If the bounds respect the locks and add a home, a listed bargain adds as many and asks no more.
+// If the bounds respect the locks and limits and add a home, a listed bargain adds as many and asks
+// no more.
 spec fn is_covered(
   bounds: Terms,
   listed: [Bargain],
   homes: [Home],
   wishes: Terms,
   locks: [Wish],
+  limits: Limits,
 ) -> Bool {
   if bounds.admits(wishes)
       and spares(bounds, wishes, locks)
+      and limits.allow(bounds)
       and matching(homes, bounds).size > matching(homes, wishes).size {
     any offer in listed {
       bounds.admits(offer.to) and matching(homes, offer.to).size == matching(homes, bounds).size
@@ -39,24 +49,25 @@ proof fn gentlest_is_listed(
   homes: [Home],
   wishes: Terms,
   locks: [Wish],
+  limits: Limits,
   count: Int,
 ) {
-  spec reachable = reachable_terms(homes, wishes, locks)
+  spec reachable = reachable_terms(homes, wishes, locks, limits)
 
   require count >= 1 and every offer in listed { offer.from == wishes }
   require any bounds in proposed { is_gentlest(bounds, wishes, reachable, locks, count) }
-  require every bounds in proposed { is_covered(bounds, listed, homes, wishes, locks) }
+  require every bounds in proposed { is_covered(bounds, listed, homes, wishes, locks, limits) }
 
   claim any offer in listed {
-    is_smallest(offer, homes, locks, matching(homes, wishes).size + count)
+    is_smallest(offer, homes, locks, limits, matching(homes, wishes).size + count)
   }
 
   if proposed.first_where(it => is_gentlest(it, wishes, reachable, locks, count)) is some(bounds) {
-    adds_only_reachable(bounds, homes, wishes, locks)
+    adds_only_reachable(bounds, homes, wishes, locks, limits)
     if listed.first_where(
       it => bounds.admits(it.to) and matching(homes, it.to).size == matching(homes, bounds).size
     ) is some(offer) {
-      gentlest_is_smallest(bounds, offer, homes, locks, count)
+      gentlest_is_smallest(bounds, offer, homes, locks, limits, count)
     }
   }
 }
@@ -66,41 +77,61 @@ proof fn gentlest_is_smallest(
   offer: Bargain,
   homes: [Home],
   locks: [Wish],
+  limits: Limits,
   count: Int,
 ) {
   spec total = matching(homes, offer.from).size + count
 
-  require is_gentlest(bounds, offer.from, reachable_terms(homes, offer.from, locks), locks, count)
+  require is_gentlest(
+    bounds,
+    offer.from,
+    reachable_terms(homes, offer.from, locks, limits),
+    locks,
+    count,
+  )
   require bounds.admits(offer.to) and matching(homes, offer.to).size >= total
 
-  claim is_smallest(offer, homes, locks, total)
+  claim is_smallest(offer, homes, locks, limits, total)
 
   prove every rival: Terms {
     if rival.admits(offer.from)
         and spares(rival, offer.from, locks)
+        and limits.allow(rival)
         and matching(homes, rival).size >= total {
-      is_way(rival, offer.from, reachable_terms(homes, offer.from, locks), locks, count)
+      is_way(rival, offer.from, reachable_terms(homes, offer.from, locks, limits), locks, count)
     }
   } by {
-    adds_only_reachable(rival, homes, offer.from, locks)
+    adds_only_reachable(rival, homes, offer.from, locks, limits)
   }
 }
 
 // Every offer adds a home, so the gentlest of them is as small as any that's listed.
-proof fn first_is_smallest(listed: [Bargain], homes: [Home], wishes: Terms, locks: [Wish]) {
+proof fn first_is_smallest(
+  listed: [Bargain],
+  homes: [Home],
+  wishes: Terms,
+  locks: [Wish],
+  limits: Limits,
+) {
   spec total = matching(homes, wishes).size + 1
 
-  require any offer in listed { is_smallest(offer, homes, locks, total) }
+  require any offer in listed { is_smallest(offer, homes, locks, limits, total) }
   require every offer in listed {
-    is_fair(offer, homes, wishes, locks)
+    is_fair(offer, homes, wishes, locks, limits)
       and strain(wishes, listed[0].to) <= strain(wishes, offer.to)
   }
 
-  claim is_smallest(listed[0], homes, locks, total)
+  claim is_smallest(listed[0], homes, locks, limits, total)
 }
 
-proof fn none_is_undercut(listed: [Bargain], homes: [Home], wishes: Terms, locks: [Wish]) {
-  require every offer in listed { is_fair(offer, homes, wishes, locks) }
+proof fn none_is_undercut(
+  listed: [Bargain],
+  homes: [Home],
+  wishes: Terms,
+  locks: [Wish],
+  limits: Limits,
+) {
+  require every offer in listed { is_fair(offer, homes, wishes, locks, limits) }
   claim every offer in listed {
     every other in listed { not undercuts(other, offer) }
   } by {
