@@ -16,7 +16,7 @@ main { display: grid; grid-template-columns: minmax(0, 1fr); gap: 1.25rem }
 .right { position: sticky; top: 1rem; max-height: calc(100dvh - 2rem); overflow-y: auto }
 .right { margin: -4px; padding: 4px } /* This leaves room for a focus ring. */
 
-@media (height >= 50rem) { .left { position: sticky; top: 1rem } }
+@media (height >= 50rem) { .left { position: sticky; top: 1rem; max-height: calc(100dvh - 2rem); overflow-y: auto } }
 
 @media (width < 72rem) {
   .page { grid-template-columns: minmax(0, 1fr) 36vw }

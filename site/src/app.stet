@@ -10,9 +10,11 @@ import ./match_list { MatchList }
 import ./renter { Renter }
 import ./search { Search }
 import ./state
+import ./terms { Wish }
 import ./verdict { Verdict }
 import ./wish_drawer { WishDrawer }
 import ./wish_panel { WishPanel }
+import ./limit_control
 
 // These claims cover every control, including any that's added later. None loosens a locked wish.
 claim before state.note_change(earlier, later) {
@@ -31,8 +33,16 @@ claim before state.note_change(earlier, later) {
     or Search.undo called
 }
 
-// Nor does any move the workplace in passing, which would change what a locked commute allows, and
-// which homes a bargain yields.
+// A limit only changes if that very limit is set or removed.
+claim before state.note_change(earlier, later) {
+  every wish: Wish {
+    later.search.limits.at(wish) == earlier.search.limits.at(wish)
+      or Search.set_limit(wish: wish) called
+  }
+}
+
+// Nor does any control move the workplace in passing, which would change what a locked commute
+// allows, and which homes a bargain yields.
 claim before state.note_change(earlier, later) {
   later.workplace == earlier.workplace or Renter.set_workplace called
 }
@@ -40,6 +50,7 @@ claim before state.note_change(earlier, later) {
 // Each of those changes is only made by the controls that are meant for it.
 claim never uses Search.toggle_lock except [wish_panel.LockButton, lock_advice.UnlockButton]
 claim never uses Search.set except [wish_panel.Slider, wish_panel.Amount]
+claim never uses Search.set_limit except [limit_control.LimitControl]
 claim never uses Search.accept except [bargain_list.AcceptButton]
 claim never uses Search.undo except [DealList]
 claim never uses Renter.set_workplace except [wish_panel.WorkplaceChoice]

@@ -1,5 +1,6 @@
 import test_tabs { BrowserTab, css, open_blank_tab, open_tab, wait }
-import ./reading { bargains, deals, locks, matches, verdict }
+import ./limits { Limits }
+import ./reading { add_limit, bargains, deals, limits_shown, locks, matches, verdict }
 
 with test_tabs
 
@@ -61,6 +62,29 @@ test "a tab that's behind can't loosen or unlock a wish that another has locked"
   }
 
   expect locks(tab) == [:rent, :pets] and tab.value("Rent") == "1500"
+}
+
+test "a bargain isn't accepted once another tab has set a limit that it passes" {
+  limit = each(1520, 1530)
+  other = open_tab("/")
+  add_limit(other, :rent, limit)
+  tab = open_tab_behind(other)
+  tab.click("Accept: Pay $30 more and commute 5 minutes longer")
+  expect limits_shown(tab) == limits_shown(other) and deals(tab).is_empty() == (limit == 1520)
+}
+
+test "a tab that's behind can't pass or replace a limit that another has added" {
+  other = open_tab("/")
+  add_limit(other, :rent, 1650)
+  tab = open_tab_behind(other)
+  if each(true, false) {
+    tab.type("Rent", "2000")
+    expect tab.value("Rent") == "1650" and tab.has_text(css(".stopped"), "Stopped at your limit")
+  } else {
+    tab.click("Add limit on rent")
+  }
+
+  expect limits_shown(tab) == Limits { rent: 1650 }
 }
 
 test "Undo doesn't take back a bargain that another tab has accepted since" {

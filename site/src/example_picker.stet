@@ -2,14 +2,14 @@ import widgets/dialog
 import ./renter { Example }
 import ./state
 
-// A new search drops the renter's own wishes and locks, so they're asked first.
+// A new search drops the renter's own wishes, locks and limits, so they're asked first.
 action start_over(example: Example) {
   skip if running
 
   if state.has_own_search() {
     is_sure = await dialog.confirm(
       "Start a new search?",
-      detail: "Your wishes, locks and accepted bargains will be replaced.",
+      detail: "Your wishes, locks, limits and accepted bargains will be replaced.",
       accept: "Start over",
     )
     if not is_sure { return }

@@ -1,6 +1,6 @@
 // The page when there's a save that it can't use.
 import test_tabs { BrowserTab, open_tab, wait }
-import ./reading { enter, verdict }
+import ./reading { add_limit, enter, verdict }
 
 with test_tabs
 
@@ -40,6 +40,17 @@ test "a save that's empty, cut short or turned down is mentioned, but not one th
     tab.store(:local, "renter", save)
     tab.reload()
     expect tab.is_visible(line) == is_lost and tab.stored(:local, "renter") == save
+  }
+}
+
+test "a save with a wish past its limit is turned down" {
+  tab = open_tab("/")
+  add_limit(tab, :rent, 1650)
+  saved = tab.stored(:local, "renter") else panic("nothing was saved")
+  for (limit, is_lost) in [("1500", false), ("1499", true)] {
+    tab.store(:local, "renter", saved.replace("1650", limit))
+    tab.reload()
+    expect tab.is_visible(line) == is_lost
   }
 }
 

@@ -1,5 +1,6 @@
 // Helpers for the page tests.
 import test_tabs { BrowserTab, css }
+import ./limits { Limits }
 import ./terms { Wish }
 
 // A test's clock starts on March 1, 2027.
@@ -22,6 +23,29 @@ pub fn lock_button(wish: Wish) -> Text { "Lock {wish.label.lower_ascii()}" }
 pub fn enter(tab: BrowserTab, field: Str, typed: Str) {
   tab.type(field, typed)
   tab.press("tab")
+}
+
+// Adds a limit, and slides it to the amount.
+pub fn add_limit(tab: BrowserTab, wish: Wish, amount: Int) {
+  tab.click("Add limit on {wish.label.lower_ascii()}")
+  tab.type("{wish.label} limit", "{amount}")
+}
+
+// Where the slider of each limit is.
+pub fn limits_shown(tab: BrowserTab) -> Limits {
+  var shown = Limits {}
+  for wish in Wish.all {
+    slider = "{wish.label} limit"
+    if tab.count(slider) == 0 { continue }
+    shown = shown.replacing(wish, i32(tab.value(slider).to_int() else panic("no amount")))
+  }
+
+  shown
+}
+
+// What the bargain promises, such as "+4". It's none if that bargain isn't listed.
+pub fn gain(tab: BrowserTab, sentence: Str) -> Text? {
+  tab.texts(css(".gain strong"))[try bargains(tab).find_where(it => it == sentence)]
 }
 
 // Turns to each page of the matches, and stays on the last.

@@ -37,6 +37,21 @@ pub live homes = listings(@workplace, @today)
 pub live matches = matching(@homes, @search.wishes)
 pub live bargains = offers(@homes, @search.wishes, @search.locks, @search.limits, @goal)
 
+// A wish that stopped at its limit, or a limit that stopped at its wish.
+pub type Obstacle = limit | wish
+pub data Stop { wish: Wish, obstacle: Obstacle, amount: i32 }
+
+var last_stop: Stop? = none
+
+// Where the latest change stopped short, unless another tab has since moved either amount.
+pub live stop = if @last_stop is some(it)
+    and @search.wishes.at(it.wish) == it.amount
+    and @search.limits.at(it.wish) == it.amount {
+  @last_stop
+} else {
+  none
+}
+
 fn local_day(now: Moment) -> i32 {
   i32((locale.local_date(now) else time.date(now)).day_number())
 }
@@ -55,6 +70,7 @@ type Unchanged {}
 
 // Every change but "Start as" goes through here, so the claims in app.stet cover them all.
 fn change(make_change: pure fn(edit Renter)) {
+  @last_stop = none
   @saved.read_again()
   is_lost = @is_save_lost
   @saved.change(it => {
@@ -73,6 +89,28 @@ fn note_change(_: Renter, _: Renter) {}
 pub fn set_wish(wish: Wish, amount: Int) {
   on_scale = Scale.for_wish(wish, @today).clamp(amount)
   change(it => it.search.set(wish, on_scale))
+  if @search.limits.rule_out(wish, amount) { note_stop(wish, :limit) }
+}
+
+pub fn set_limit(wish: Wish, amount: Int) {
+  on_scale = Scale.for_wish(wish, @today).clamp(amount)
+  change(it => it.search.set_limit(wish, on_scale))
+  if wish.is_looser(@search.wishes.at(wish), amount) { note_stop(wish, :wish) }
+}
+
+fn note_stop(wish: Wish, obstacle: Obstacle) {
+  @last_stop = Stop { wish, obstacle, amount: @search.wishes.at(wish) }
+}
+
+// Adds a limit at the wish, or removes it. Another tab may have just changed that limit too.
+pub fn toggle_limit(wish: Wish) {
+  shown = @search.limits.at(wish)
+  scale = Scale.for_wish(wish, @today)
+  change(it => {
+    if it.search.limits.at(wish) != shown { return }
+    start = scale.clamp(it.search.wishes.at(wish))
+    it.search.set_limit(wish, if shown is none { start } else { none })
+  })
 }
 
 // Another tab may have just toggled this lock too, or changed what it would hold.
@@ -107,6 +145,7 @@ pub fn has_own_search() -> Bool {
 
 pub fn start_as(chosen: Example) {
   update_today()
+  @last_stop = none
   @saved.set(chosen.renter(@today))
 
   // The slot won't replace a save that it can't read with the example that was standing in for it.

@@ -1,7 +1,8 @@
 import icons { Icon }
+import ./amount_fields { AmountField, AmountSlider }
 import ./city { Workplace }
-import ./dollars { Dollars }
 import ./histogram { Histogram }
+import ./limit_control { LimitControl }
 import ./preview
 import ./scale { Scale }
 import ./state
@@ -40,6 +41,7 @@ view WishControl(wish: Wish) {
     </div>
     <Histogram wish={wish} scale={@scale}/>
     <Slider wish={wish} scale={@scale} amount={@amount} is_locked={@is_locked}/>
+    <LimitControl wish={wish} scale={@scale} is_locked={@is_locked}/>
     if wish == :commute { <WorkplaceChoice/> }
   </div>
 }
@@ -56,16 +58,13 @@ view LockButton(wish: Wish, is_locked: Bool) {
 }
 
 view Slider(wish: Wish, scale: Scale, amount: Int, is_locked: Bool) {
-  <input
-    type="range"
-    aria-label={wish.label}
-    aria-valuetext={amount_text(wish, amount, state.today)}
-    min={scale.low}
-    max={scale.high}
-    step={scale.step}
-    disabled={is_locked}
-    value={amount}
-    on.input={state.set_wish(wish, value)}
+  <AmountSlider
+    wish={wish}
+    name={wish.label}
+    scale={scale}
+    amount={amount}
+    is_locked={is_locked}
+    on.set={state.set_wish(wish, value)}
   />
 }
 
@@ -75,41 +74,14 @@ table bound_words(wish: Wish) -> Str {
   :move_in                 => "at the latest"
 }
 
-// The wishes that have a unit here have too many steps to hit exactly on a slider, so they can also
-// be typed.
-table typed_unit(wish: Wish) -> Str? {
-  :rent    => "$/mo"
-  :area    => "sq ft"
-  :commute => "min"
-  else     => none
-}
-
 view Amount(wish: Wish, amount: Int, is_locked: Bool) {
-  if typed_unit(wish) is some(unit) {
-    <span class="amount">
-      label = "{wish.label} in {unit}"
-      if wish == :rent {
-        <input
-          inputmode="numeric"
-          aria-label={label}
-          disabled={is_locked}
-          value={Dollars { amount }}
-          on.change={state.set_wish(wish, value.amount)}
-        />
-      } else {
-        <input
-          inputmode="numeric"
-          aria-label={label}
-          disabled={is_locked}
-          value={amount}
-          on.change={state.set_wish(wish, value)}
-        />
-      }
-      <small>{unit}</small>
-    </span>
-  } else {
-    <span class="amount">{amount_text(wish, amount, state.today)}</span>
-  }
+  <AmountField
+    wish={wish}
+    name={wish.label}
+    amount={amount}
+    is_locked={is_locked}
+    on.set={state.set_wish(wish, value)}
+  />
 }
 
 view WorkplaceChoice() {

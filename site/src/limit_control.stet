@@ -1,0 +1,59 @@
+import icons { Icon }
+import ./amount_fields { AmountField, AmountSlider }
+import ./scale { Scale }
+import ./state { Obstacle }
+import ./terms { Wish }
+
+pub view LimitControl(wish: Wish, scale: Scale, is_locked: Bool) {
+  live limit = state.search.limits.at(wish)
+  live name = "{wish.label} limit"
+
+  <div class="limit" class.set={@limit is not none}>
+    <div class="top">
+      if @limit is some(limit) {
+        <span class="name">"Limit"</span>
+        <AmountField
+          wish={wish}
+          name={@name}
+          amount={limit}
+          is_locked={is_locked}
+          on.set={state.set_limit(wish, value)}
+        />
+      }
+      <LimitButton wish={wish} has_limit={@limit is not none} is_locked={is_locked}/>
+    </div>
+    if @limit is some(limit) {
+      <AmountSlider
+        wish={wish}
+        name={@name}
+        scale={scale}
+        amount={limit}
+        is_locked={is_locked}
+        on.set={state.set_limit(wish, value)}
+      />
+      <p class="stopped" role="status">
+        if state.stop is some(stop) and stop.wish == wish { {reason(stop.obstacle)} }
+      </p>
+    }
+  </div>
+}
+
+// One button both adds and removes the limit, so that it keeps the focus.
+view LimitButton(wish: Wish, has_limit: Bool, is_locked: Bool) {
+  verb = if has_limit { "Remove" } else { "Add" }
+
+  <button
+    class="ghost"
+    aria-label="{verb} limit on {wish.label.lower_ascii()}"
+    disabled={is_locked}
+    on.click={state.toggle_limit(wish)}
+  >
+    <Icon name={if has_limit { icons.x } else { icons.plus }}/>
+    if not has_limit { "Add limit" }
+  </button>
+}
+
+table reason(obstacle: Obstacle) -> Str {
+  :limit => "Stopped at your limit. Move it to go further."
+  :wish  => "Stopped at your wish. It can’t be stricter."
+}
