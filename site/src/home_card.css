@@ -11,3 +11,4 @@ p { padding: 0 0.75rem; font-size: 0.8rem }
 .facts :global(svg) { flex: none; opacity: 0.65 }
 .fact-rent { font-weight: 700 }
 .short { background: var(--offer-soft); color: var(--offer); font-weight: 700 }
+.past { grid-column: 1 / -1; background: var(--offer); color: var(--card) }

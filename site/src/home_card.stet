@@ -27,9 +27,14 @@ view HomeCard(home: Home) {
     <ul class="facts">
       for wish in Wish.all {
         falls_short = state.search.wishes.gap(home.terms, wish) > 0
-        <li class="fact-{wish.name}" class.short={falls_short}>
+        is_past_limit = state.search.limits.rule_out(wish, home.terms.at(wish))
+        <li class="fact-{wish.name}" class.short={falls_short} class.past={is_past_limit}>
           <WishIcon wish={wish}/>{amount_text(wish, home.terms.at(wish), state.today)}
-          if falls_short { <span class="sr-only">" (a concession)"</span> }
+          if is_past_limit {
+            " is past your limit"
+          } else if falls_short {
+            <span class="sr-only">" (a concession)"</span>
+          }
         </li>
       }
     </ul>

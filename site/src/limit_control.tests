@@ -1,4 +1,4 @@
-import test_tabs { BrowserTab, css, open_tab }
+import test_tabs { BrowserTab, css, open_blank_tab, open_tab }
 import ./limits { Limits }
 import ./reading { add_limit, bargains, deals, enter, gain, limits_shown, test_day, verdict }
 
@@ -10,6 +10,7 @@ const at_wish = "Stopped at your wish. It can’t be stricter."
 fn why(tab: BrowserTab) -> Text { tab.texts(css(".stopped")).join("") }
 
 test "limits hold the bargains, and outlast Accept, a reload and Undo" {
+  set_time_limit(2m)
   tab = open_tab("/")
   at_first = bargains(tab)
   expect limits_shown(tab) == Limits {} and at_first.size == 6
@@ -26,17 +27,27 @@ test "limits hold the bargains, and outlast Accept, a reload and Undo" {
   tab.reload()
   tab.click("Undo")
   expect limits_shown(tab) == Limits { rent: 1650, commute: 35 }
+  tab.resize(390, 800)
+  expect tab.texts(css(".summary li")).filter(it => it.contains("limit"))
+    == ["$1,500 limit $1,650", "25 min limit 35 min"]
+
+  tab.resize(1400, 900)
   for wish in ["rent", "commute"] { tab.click("Remove limit on {wish}") }
   expect bargains(tab) == at_first
 }
 
-test "a limit can bring up a bargain that wasn't listed" {
+test "a limit can bring up a bargain that wasn't listed, and a card says what's past it" {
   sentence = "Take 20 sq ft less and commute 4 minutes longer"
   tab = open_tab("/")
   expect gain(tab, sentence) is none
   add_limit(tab, :area, 800)
   expect bargains(tab)[0] == "Take 50 sq ft less"
+  tab.type("Find a listing", "325 Rowan Road")
+  tab.press("enter")
+  expect tab.texts(css("#picked .short")) == ["800 sq ft (a concession)"]
+
   enter(tab, "Floor area limit in sq ft", "801")
+  expect tab.texts(css("#picked .short")) == ["800 sq ft is past your limit"]
   expect bargains(tab)[0] == sentence and gain(tab, sentence) == "+1"
 }
 
@@ -120,4 +131,33 @@ test "the wishes fit in 1400 by 900, and the last can still be reached once they
   expect why(tab) == at_limit and tab.bounding_box(css(".wishes")).height == height
   expect not tab.overflows_horizontally(css(".left, .wishes"))
   tab.click("Remove limit on moving date")
+}
+
+test "a limit's mark is at its amount on the wish's slider" {
+  tab = open_tab("/")
+  expect tab.count(css(".mark")) == 0
+  add_limit(tab, :commute, 70)
+  (mark, slider) = (tab.bounding_box(css(".mark")), tab.bounding_box("Commute"))
+  expect mark.overlaps(slider)
+  tab.point_at("Commute", mark.x + mark.width / 2.0 - slider.x, slider.height / 2.0)
+  tab.pointer_down()
+  tab.pointer_up()
+  expect tab.value("Commute") == "70" and why(tab) == ""
+}
+
+test "a finger can add, change and remove a limit in a phone's drawer" {
+  tab = open_blank_tab()
+  tab.add_touch_screen()
+  tab.visit("/")
+  tab.resize(320, 740)
+  tab.tap("Change or lock wishes")
+  tab.tap("Add limit on bedrooms")
+  slider = tab.bounding_box("Bedrooms limit")
+  tab.finger_down("Bedrooms limit", slider.width / 2.0, slider.height / 2.0)
+  tab.finger_move("Bedrooms limit", slider.width / 4.0, slider.height / 2.0)
+  tab.finger_up()
+  expect limits_shown(tab) == Limits { rooms: 1 }
+  expect not tab.overflows_horizontally(css("html, dialog, .summary"))
+  tab.tap("Remove limit on bedrooms")
+  expect limits_shown(tab) == Limits {}
 }

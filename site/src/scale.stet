@@ -19,6 +19,9 @@ pub fn Scale.for_wish(wish: Wish, today: i32) -> Scale {
 
 pub fn Scale.clamp(self, amount: Int) -> i32 { i32(amount.clamp(@low, @high)) }
 
+// How far along its slider an amount is, from 0 to 1. A date that has passed is at the start.
+pub fn Scale.fraction(self, amount: Int) -> F64 { F64(@clamp(amount) - @low) / F64(@high - @low) }
+
 // Cuts the scale into parts of about the same width, and counts the homes in each.
 pub fn Scale.tally(self, wish: Wish, homes: [Terms]) -> List<Int> {
   steps = Int(@high - @low) / @step + 1

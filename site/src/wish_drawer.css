@@ -3,6 +3,7 @@ ul { display: grid; grid-template-columns: repeat(3, auto); gap: 0.3rem 0.5rem; 
 li { display: flex; align-items: center; gap: 0.3rem }
 .locked { color: var(--have); font-weight: 700 }
 .passed { display: block; color: var(--offer) }
+small { display: block; color: var(--muted-foreground); font-size: 0.75rem; font-weight: 400 }
 
 .drawer { width: min(23rem, 94vw); padding: 0.6rem }
 .drawer > :global(*) { flex: none }

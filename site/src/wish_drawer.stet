@@ -33,6 +33,9 @@ pub view WishDrawer() {
           <span>
             {amount_text(wish, state.search.wishes.at(wish), state.today)}
             if has_passed { <b class="passed">" has passed"</b> }
+            if state.search.limits.at(wish) is some(limit) {
+              <small>" limit {amount_text(wish, limit, state.today)}"</small>
+            }
           </span>
         </li>
       }

@@ -21,4 +21,17 @@ small { color: var(--muted-foreground); font-size: 0.75rem; font-weight: 400 }
 .lock { color: var(--muted-foreground) }
 .lock[aria-pressed="true"] { background: var(--primary); color: var(--primary-foreground) }
 
+/* A limit's mark is where the middle of the thumb would be, and shows above and below it. */
+.track { --thumb: 16px; position: relative; display: grid }
+.track :global(input) { position: relative }
+.mark {
+  position: absolute;
+  top: calc(50% - 12px);
+  left: calc(var(--thumb) / 2 + var(--at) * (100% - var(--thumb)) - 1.5px);
+  width: 3px;
+  height: 24px;
+  border-radius: 2px;
+  background: var(--foreground);
+}
+
 select { margin-bottom: 0.3rem; min-height: 2rem; padding-block: 0; font-size: 0.85rem }

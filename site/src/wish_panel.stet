@@ -40,7 +40,12 @@ view WishControl(wish: Wish) {
       <LockButton wish={wish} is_locked={@is_locked}/>
     </div>
     <Histogram wish={wish} scale={@scale}/>
-    <Slider wish={wish} scale={@scale} amount={@amount} is_locked={@is_locked}/>
+    <div class="track">
+      if state.search.limits.at(wish) is some(limit) {
+        <span class="mark" style.--at={@scale.fraction(limit)}></span>
+      }
+      <Slider wish={wish} scale={@scale} amount={@amount} is_locked={@is_locked}/>
+    </div>
     <LimitControl wish={wish} scale={@scale} is_locked={@is_locked}/>
     if wish == :commute { <WorkplaceChoice/> }
   </div>
