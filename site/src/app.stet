@@ -50,7 +50,7 @@ claim before state.note_change(earlier, later) {
 // Each of those changes is only made by the controls that are meant for it.
 claim never uses Search.toggle_lock except [wish_panel.LockButton, lock_advice.UnlockButton]
 claim never uses Search.set except [wish_panel.Slider, wish_panel.Amount]
-claim never uses Search.set_limit except [limit_control.LimitControl]
+claim never uses Search.set_limit except [limit_control.LimitControl, lock_advice.StretchButton]
 claim never uses Search.accept except [bargain_list.AcceptButton]
 claim never uses Search.undo except [DealList]
 claim never uses Renter.set_workplace except [wish_panel.WorkplaceChoice]

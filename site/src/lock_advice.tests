@@ -1,6 +1,6 @@
-import test_tabs { css, open_tab }
+import test_tabs { BrowserTab, css, open_tab, wait }
 import ./listings { listings }
-import ./reading { bargains, test_day }
+import ./reading { add_limit, bargains, gain, limits_shown, test_day }
 
 with test_tabs
 
@@ -54,4 +54,98 @@ test "a double click doesn't also unlock the wish that moves under the pointer" 
   tab.double_click("Unlock bedrooms")
   expect tab.is_enabled("Bedrooms") and tab.is_disabled("Floor area")
   expect tab.bounding_box("Unlock floor area").overlaps(place)
+}
+
+const april_14 = test_day + 44
+const four_limits = Limits { rent: 1600, area: 800, commute: 30, move_in: april_14 }
+
+fn open_tab_with_four_limits() -> BrowserTab {
+  tab = open_tab("/")
+  for wish in Wish.all { add_limit(tab, wish, four_limits.at(wish) else continue) }
+  tab
+}
+
+fn advice_lines(tab: BrowserTab) -> List<Text> { tab.texts(css("#advice h2, #advice li")) }
+
+test "each limit has its smallest stretch, and pressing one moves only that limit" {
+  set_time_limit(2m)
+  tab = open_tab_with_four_limits()
+  expect advice_lines(tab) == [
+    "Your locks and limits leave only 4 homes",
+    "Stretch rent to $1,610 brings 1 home within reach",
+    "Stretch floor area to 790 sq ft brings 1 home within reach",
+    "Stretch commute to 32 min brings 2 homes within reach",
+    "Unlock pets wouldn’t help by itself",
+    "Stretching moving date wouldn’t help by itself",
+  ]
+  all_four = "Pay $30 more, take 50 sq ft less, commute 5 minutes longer and move 9 days later"
+  expect gain(tab, all_four) == "+4"
+
+  tab.click("Stretch commute to 32 min")
+  expect limits_shown(tab) == Limits { ..four_limits, commute: 32 }
+  expect tab.value("Commute") == "25" and advice_lines(tab).is_empty()
+  five = "Pay $30 more, take 30 sq ft less, commute 7 minutes longer and move 9 days later"
+  expect gain(tab, five) == "+5"
+}
+
+test "a locked wish keeps its limit, which Unlock's count respects" {
+  set_time_limit(2m)
+  tab = open_tab_with_four_limits()
+  tab.click("Lock rent")
+  expect advice_lines(tab)[..2]
+    == ["Your locks and limits leave only 3 homes", "Unlock rent brings 1 home within reach"]
+  expect advice_lines(tab).count(line => line.contains("rent")) == 1
+  expect ["Rent limit", "Rent limit in $/mo", "Remove limit on rent"].all(it => tab.is_disabled(it))
+
+  for wish in ["rent", "pets"] { tab.click("Unlock {wish}") }
+  expect limits_shown(tab) == four_limits
+  expect advice_lines(tab)[0] == "Your limits leave only 4 homes"
+  expect advice_lines(tab)[3..] == [
+    "Stretch commute to 31 min brings 1 home within reach",
+    "Stretch moving date to May 11 brings 1 home within reach",
+  ]
+}
+
+test "a limit on the moving date stays on its day, even once that has passed" {
+  tab = open_tab("/")
+  add_limit(tab, :move_in, april_14)
+  tab.close()
+  wait(24h * 45)
+  later = open_tab("/")
+  expect later.texts(css(".limit .amount")) == ["Apr 14"] and bargains(later).is_empty()
+  expect advice_lines(later)[0] == "Your locks and limits rule out every home"
+  expect advice_lines(later).last() == "Stretch moving date to Apr 15 brings 4 homes within reach"
+  later.click("Stretch moving date to Apr 15")
+  expect bargains(later)[0]
+    == "Take 10 sq ft less, commute 12 minutes longer and move 15 days later"
+}
+
+test "Stretch only brings the page up to date if another tab has changed its row" {
+  set_time_limit(2m)
+  (other, tab) = (open_tab_with_four_limits(), open_tab("/", browser: "behind"))
+  tab.store(:local, "renter", other.stored(:local, "renter"))
+  missed = each(0..7)
+  match missed {
+    0 => other.click("10 homes")  // This one leaves the row as it was.
+    1 => other.click("3 homes")
+    2 => other.click("Lock commute")
+    3 => other.click("Remove limit on commute")
+    4 => other.type("Commute limit", "40")
+    5 => other.type("Floor area limit", "850")
+    else => other.type("Workplace", "To the harbor")
+  }
+
+  tab.store(:local, "renter", other.stored(:local, "renter"), is_heard: false)
+  tab.click("Stretch commute to 32 min")
+  if missed == 0 { other.click("Stretch commute to 32 min") }
+  expect (limits_shown(tab).commute == 32) == (missed == 0)
+  expect tab.stored(:local, "renter") == other.stored(:local, "renter")
+  expect advice_lines(tab) == advice_lines(other)
+}
+
+test "a double click stretches a limit once" {
+  tab = open_tab_with_four_limits()
+  tab.click("20 homes")
+  tab.double_click("Stretch commute to 32 min")
+  expect limits_shown(tab) == Limits { ..four_limits, commute: 32 }
 }

@@ -1,5 +1,7 @@
 import json { Json }
+import ./advice { count_possible }
 import ./city { Workplace }
+import ./home { Home }
 import ./search { Search }
 import ./terms { Terms, Wish }
 
@@ -18,6 +20,12 @@ pub fn Renter.agrees_on(self, wish: Wish, other: Renter) -> Bool {
   @search.wishes.at(wish) == other.search.wishes.at(wish)
     and @search.locks.has(wish) == other.search.locks.has(wish)
     and (wish != :commute or @workplace == other.workplace)
+}
+
+// How many of the homes their locks and limits leave, if that's fewer than they'd like.
+pub fn Renter.too_few_left(self, homes: [Home]) -> Int? {
+  possible = count_possible(homes, @search.wishes, @search.locks, @search.limits)
+  if possible < @goal { possible } else { none }
 }
 
 // Renters to start from. Each asks for more than the city has.

@@ -3,6 +3,7 @@ import json
 import locale
 import storage
 import time
+import ./advice { Stretch, smallest_stretch }
 import ./bargain { Bargain }
 import ./city { Workplace }
 import ./home { matching }
@@ -36,6 +37,7 @@ pub live example = Example.all.first_where(it => it.renter(@today) == @renter)
 pub live homes = listings(@workplace, @today)
 pub live matches = matching(@homes, @search.wishes)
 pub live bargains = offers(@homes, @search.wishes, @search.locks, @search.limits, @goal)
+pub live too_few_left = @renter.too_few_left(@homes)
 
 // A wish that stopped at its limit, or a limit that stopped at its wish.
 pub type Obstacle = limit | wish
@@ -126,6 +128,20 @@ pub fn accept(offer: Bargain) {
   update_today()
   day = @today
   change(it => if (it.workplace, day) == counted_for { _ = it.search.accept(offer) })
+}
+
+// Nothing changes unless the advice would still have this very row, whatever another tab or a new
+// day has done since it was drawn.
+pub fn stretch(shown: Stretch) {
+  update_today()
+  day = @today
+  change(it => {
+    current = listings(it.workplace, day)
+    if it.too_few_left(current) is not none
+        and smallest_stretch(current, it.search, shown.wish) == shown {
+      it.search.set_limit(shown.wish, shown.to)
+    }
+  })
 }
 
 // Another tab may have just undone this deal, or accepted a later one.

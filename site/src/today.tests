@@ -156,3 +156,19 @@ test "a press just after midnight doesn't go by the day before" {
     expect tab.texts(css(".wish-move_in .amount")) == ["Mar 11"]
   }
 }
+
+test "a stretch just after midnight doesn't go by the day before" {
+  wait(20s)
+  tab = open_tab_in("Pacific/Honolulu")
+  tab.type("Moving date", tab.attribute("Moving date", "min") else "")
+  tab.click("Lock moving date")
+  tab.click("Add limit on rent")
+  tab.click("20 homes")
+  stretch = tab.texts(css("#advice button"))[0]
+  expect stretch.starts_with("Stretch rent")  // Its homes go at midnight.
+
+  wait(1h - 20s)
+  tab.click(stretch)
+  expect tab.value("Rent limit") == "1500"
+  expect tab.is_visible("Your locks and limits rule out every home")
+}

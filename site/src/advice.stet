@@ -1,0 +1,78 @@
+// What each lock and limit costs, for a renter whom they leave too few homes.
+import ./home { Home, matching }
+import ./limits { Limits }
+import ./offers { within_reach }
+import ./search { Search }
+import ./terms { Terms, Wish }
+
+// Moving one wish's limit `to` this amount brings `gain` more homes within reach.
+pub data Stretch { wish: Wish, to: i32, gain: Int }
+
+// How many homes would match if every unlocked wish were loosened as far as its limit allows.
+pub fn count_possible(homes: [Home], wishes: Terms, locks: [Wish], limits: Limits) -> Int {
+  claim result == homes.count(home => {
+    limits.allow(home.terms) and locks.all(wish => wishes.gap(home.terms, wish) <= 0)
+  })
+
+  homes.count(home => wishes.can_reach(home.terms, locks) and limits.allow(home.terms))
+}
+
+// How many homes unlocking the wish brings within reach. Its own limit still holds.
+pub fn unlocking_gain(homes: [Home], search: Search, wish: Wish) -> Int {
+  claim result == on_offer(homes, unlocked(search, wish)) - on_offer(homes, search)
+
+  others = search.locks.filter(other => other != wish)
+  count_possible(homes, search.wishes, others, search.limits)
+    - count_possible(homes, search.wishes, search.locks, search.limits)
+}
+
+// The smallest stretch of this wish's limit alone that brings another home within reach.
+pub fn smallest_stretch(homes: [Home], search: Search, wish: Wish) -> Stretch? {
+  claim if result is some(stretch) {
+    stretch.wish == wish
+      and stretch.gain > 0
+      and on_offer(homes, limited(search, wish, stretch.to))
+        == on_offer(homes, search) + stretch.gain
+  }
+
+  // No smaller stretch brings a home, and if there's no result, no stretch does.
+  claim every amount: i32 {
+    if on_offer(homes, limited(search, wish, amount)) > on_offer(homes, search) {
+      result is some(stretch) and not wish.is_looser(stretch.to, amount)
+    }
+  }
+
+  // A stretch never adds or tightens a limit, nor touches a locked wish's.
+  claim if result is some(stretch) {
+    search.limits.rule_out(wish, stretch.to) and not search.locks.has(wish)
+  }
+
+  others = search.limits.replacing(wish, none)
+  beyond = homes.filter(home => {
+    search.limits.rule_out(wish, home.terms.at(wish))
+      and others.allow(home.terms)
+      and search.wishes.can_reach(home.terms, search.locks)
+  })
+
+  nearest = try beyond.min_by(home => search.wishes.gap(home.terms, wish))
+  to = nearest.terms.at(wish)
+  Stretch { wish, to, gain: beyond.count(home => home.terms.at(wish) == to) }
+}
+
+// The homes that match, and those that the bargains are drawn from.
+spec fn on_offer(homes: [Home], search: Search) -> Int {
+  matching(homes, search.wishes).size
+    + within_reach(homes, search.wishes, search.locks, search.limits).size
+}
+
+spec fn unlocked(search: Search, wish: Wish) -> Search {
+  var changed = search
+  if search.locks.has(wish) { changed.toggle_lock(wish) }
+  changed
+}
+
+spec fn limited(search: Search, wish: Wish, amount: i32) -> Search {
+  var changed = search
+  changed.set_limit(wish, amount)
+  changed
+}
