@@ -12,8 +12,10 @@ pub view AmountSlider(
   amount: Int,
   is_locked: Bool,
   on.set: Int,
+  ...input,
 ) {
   <input
+    ...
     type="range"
     aria-label={name}
     aria-valuetext={amount_text(wish, amount, state.today)}

@@ -11,7 +11,7 @@ import ./listings { listings }
 import ./offers { offers }
 import ./renter { Example, Goal, Renter }
 import ./scale { Scale }
-import ./search { Deal }
+import ./search { Deal, Search }
 import ./terms { Wish }
 
 const save_key = "renter"
@@ -20,7 +20,21 @@ pub var today = local_day(Clock.now())
 
 // The accepted bargains are saved with the wishes, so Undo is right after a reload and in any tab.
 live saved = storage.slot(save_key, Example.couple.renter(@today))
-live renter = @saved.value
+
+// The wishes whose sliders are being held, and where each has been dragged to, if it has moved. The
+// page follows a drag, but only saves it once it's let go, so that it's one change.
+var held = Map<Wish, Int?>()
+
+// What the saved search would become if they were let go now.
+data Draft { from: Search, to: Search }
+
+var draft: Draft? = none
+
+live renter = if @draft is some(it) and it.from == @saved.value.search {
+  Renter { ..@saved.value, search: it.to }
+} else {
+  @saved.value
+}
 
 // Whether the first example is standing in for a save that can't be read. A tab that was open
 // before the damage still has its search, and one whose storage is full has its changes.
@@ -92,6 +106,39 @@ pub fn set_wish(wish: Wish, amount: Int) {
   on_scale = Scale.for_wish(wish, @today).clamp(amount)
   change(it => it.search.set(wish, on_scale))
   if @search.limits.rule_out(wish, amount) { note_stop(wish, :limit) }
+}
+
+pub action hold(wish: Wish) {
+  restart if running for wish
+
+  @held[wish] = none
+
+  // The slider says when it's let go, unless it or the page has gone by then.
+  await Window.wait_for(["mouseup", "pagehide"])
+  let_go(wish)
+}
+
+pub fn slide(wish: Wish, amount: Int) {
+  if not @held.has(wish) { return set_wish(wish, amount) }
+  @held[wish] = amount
+  redraft()
+  if @search.limits.rule_out(wish, amount) { note_stop(wish, :limit) } else { @last_stop = none }
+}
+
+pub fn let_go(wish: Wish) {
+  if @held.swap_remove(wish) is some(some(amount)) { set_wish(wish, amount) }
+  redraft()
+}
+
+pub fn redraft() {
+  @draft = none
+  if @held.is_empty() { return }
+  var to = copy @saved.value.search
+  for wish, amount in @held {
+    to.set(wish, Scale.for_wish(wish, @today).clamp(amount else continue))
+  }
+
+  @draft = Draft { from: @saved.value.search, to }
 }
 
 pub fn set_limit(wish: Wish, amount: Int) {
@@ -166,6 +213,6 @@ pub fn start_as(chosen: Example) {
 
   // The slot won't replace a save that it can't read with the example that was standing in for it.
   if @saved.is_unreadable and not @saved.has_failed {
-    _ = Storage.set(:local, save_key, json.encode(@renter))
+    _ = Storage.set(:local, save_key, json.encode(@saved.value))
   }
 }

@@ -63,13 +63,23 @@ view LockButton(wish: Wish, is_locked: Bool) {
 }
 
 view Slider(wish: Wish, scale: Scale, amount: Int, is_locked: Bool) {
+  // Something else may change the search during a drag, such as another tab.
+  task follow_changes {
+    restart on amount
+
+    state.redraft()
+  }
+
   <AmountSlider
     wish={wish}
     name={wish.label}
     scale={scale}
     amount={amount}
     is_locked={is_locked}
-    on.set={state.set_wish(wish, value)}
+    on.set={state.slide(wish, value)}
+    on.pointerdown={if event.button == 0 { state.hold(wish) }}
+    on.pointerup={state.let_go(wish)}
+    on.pointercancel={state.let_go(wish)}
   />
 }
 
