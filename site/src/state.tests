@@ -2,7 +2,7 @@
 import random { Rng }
 import test_tabs { BrowserTab, css, open_tab }
 import ./limits { Limits }
-import ./reading { deals, lock_button, locks, test_day, verdict }
+import ./reading { deals, limits_shown, lock_button, locks, test_day, verdict }
 import ./terms { Terms }
 import ./wording { amount_text, bargain_text, homes_text }
 
@@ -20,6 +20,9 @@ type Step =
   | work_at(Workplace)
   | aim_for(Quarter)
   | reload
+  | toggle_limit(Wish)
+  | slide_limit(Wish, Quarter)
+  | stretch(Wish)
 
 data Model {
   wishes: Terms = Terms {
@@ -52,6 +55,62 @@ fn amount_at(wish: Wish, quarter: Quarter) -> i32 {
   scale.low + (scale.high - scale.low) / scale.step * i32(quarter) / 4 * scale.step
 }
 
+// Larger is looser.
+fn slack(wish: Wish, amount: Int) -> Int {
+  if wish is :rooms | :area | :pets { -amount } else { amount }
+}
+
+// How many homes the locks and limits leave.
+fn Model.possible(self, market: [Terms]) -> Int {
+  market.count(home => Wish.all.all(wish => {
+    loosest = if @locks.has(wish) { @wishes.at(wish) } else { @limits.at(wish) else return true }
+    slack(wish, home.at(wish)) <= slack(wish, loosest)
+  }))
+}
+
+fn Model.market(self) -> List<Terms> { listings(@workplace, test_day).map(home => home.terms) }
+
+// Tries each amount on the limit's slider, from the strictest on.
+fn Model.first_stretch(self, wish: Wish) -> Stretch? {
+  (scale, market) = (Scale.for_wish(wish, test_day), @market())
+  amounts = List.filled_by(
+    (scale.high - scale.low) / scale.step + 1,
+    at => scale.low + i32(at) * scale.step,
+  )
+  now = @possible(market)
+  for to in amounts.sorted_by(amount => slack(wish, amount)) {
+    stretched = Model { ..self, limits: @limits.replacing(wish, to) }
+    gain = stretched.possible(market) - now
+    if gain > 0 { return Stretch { wish, to, gain } }
+  }
+
+  none
+}
+
+fn Model.listed_stretch(self, wish: Wish) -> Stretch? {
+  if @possible(@market()) < @goal { @first_stretch(wish) } else { none }
+}
+
+fn stretch_button(row: Stretch) -> Text {
+  "Stretch {row.wish.label.lower_ascii()} to {amount_text(row.wish, row.to, test_day)}"
+}
+
+fn Model.advice_row(self, wish: Wish) -> Text? {
+  (name, market) = (wish.label.lower_ascii(), @market())
+  if @locks.has(wish) {
+    unlocked = Model { ..self, locks: @locks.filter(it => it != wish) }
+    return "Unlock {name} {gain_text(unlocked.possible(market) - @possible(market))}"
+  }
+
+  if @limits.at(wish) is none { return none }
+  row = @first_stretch(wish) else return "Stretching {name} {gain_text(0)}"
+  "{stretch_button(row)} {gain_text(row.gain)}"
+}
+
+fn gain_text(gain: Int) -> Text {
+  if gain == 0 { "wouldn’t help by itself" } else { "brings {homes_text(gain)} within reach" }
+}
+
 // Takes the step in a page that shows this model, if it should have a control for it.
 fn Model.press(self, tab: BrowserTab, step: Step) {
   match step {
@@ -67,13 +126,26 @@ fn Model.press(self, tab: BrowserTab, step: Step) {
     :work_at(chosen) => tab.type("Workplace", "To {chosen.label}")
     :aim_for(at) => tab.click(homes_text(goals[at]))
     :reload => tab.reload()
+    :toggle_limit(wish) => {
+      verb = if @limits.at(wish) is none { "Add" } else { "Remove" }
+      if not @locks.has(wish) { tab.click("{verb} limit on {wish.label.lower_ascii()}") }
+    }
+    :slide_limit(wish, quarter) => {
+      if @locks.has(wish) or @limits.at(wish) is none { return }
+      tab.type("{wish.label} limit", "{amount_at(wish, quarter)}")
+    }
+    :stretch(wish) => tab.click(stretch_button(@listed_stretch(wish) else return))
   }
 }
 
 fn Model.apply(edit self, step: Step) {
   match step {
     :slide(wish, quarter) => {
-      amount = amount_at(wish, quarter)
+      var amount = amount_at(wish, quarter)
+      if @limits.at(wish) is some(limit) and slack(wish, amount) > slack(wish, limit) {
+        amount = limit
+      }
+
       if @locks.has(wish) or amount == @wishes.at(wish) { return }
       previous = @wishes.at(wish)
       @wishes.set(wish, amount)
@@ -98,6 +170,20 @@ fn Model.apply(edit self, step: Step) {
     :work_at(chosen) => @workplace = chosen
     :aim_for(at) => @goal = goals[at]
     :reload => {}
+    :toggle_limit(wish) => {
+      if @locks.has(wish) { return }
+      @limits =
+        @limits.replacing(wish, if @limits.at(wish) is none { @wishes.at(wish) } else { none })
+    }
+    :slide_limit(wish, quarter) => {
+      if @locks.has(wish) or @limits.at(wish) is none { return }
+      looser = [amount_at(wish, quarter), @wishes.at(wish)].max_by(amount => slack(wish, amount))
+      @limits = @limits.replacing(wish, looser)
+    }
+    :stretch(wish) => {
+      row = @listed_stretch(wish) else return
+      @limits = @limits.replacing(wish, row.to)
+    }
   }
 }
 
@@ -122,6 +208,14 @@ fn Model.expect_shown(self, tab: BrowserTab) {
   expect reading.bargains(tab) == listed.map(offer => bargain_text(@wishes, offer.to))
   expect tab.texts(css(".gain strong")) == listed.map(offer => "+{offer.added.size}")
   expect tab.texts(css(".changes li")) == listed.flat_map(offer => changes(@wishes, offer.to))
+
+  expect limits_shown(tab) == @limits
+  possible = @possible(@market())
+  lines = tab.texts(css("#advice h2, #advice li"))
+  expect lines.is_empty() == (possible >= @goal)
+  title = lines.first() else return
+  expect title.ends_with(if possible == 0 { "every home" } else { "only {homes_text(possible)}" })
+  expect lines[1..] == Wish.all.filter_map(wish => @advice_row(wish))
 }
 
 fn changes(from: Terms, to: Terms) -> List<Text> {
@@ -160,6 +254,25 @@ test "the page agrees with a plain model" {
   set_time_limit(3m)
   var rng = random.new(u64(each(0..5))), steps = List<Step>()
   for _ in 0..30 { steps.push(random_step(edit rng)) }
+  _ = follow(steps)
+}
+
+fn random_limit_step(edit rng: Rng) -> Step {
+  wish = Wish.all[rng.below(6)]
+  match rng.below(4) {
+    0 => :toggle_limit(wish)
+    1 => :slide_limit(wish, rng.below(5))
+    else => :stretch(wish)
+  }
+}
+
+test "the page agrees with the model when most wishes have limits" {
+  set_time_limit(3m)
+  var rng = random.new(u64(each(0..4))), steps = Wish.all.map(wish => Step.toggle_limit(wish))
+  for _ in 0..15 {
+    steps += [random_limit_step(edit rng), random_step(edit rng)]
+  }
+
   _ = follow(steps)
 }
 
@@ -202,7 +315,9 @@ fn means_the_same(step: Step, shown: Model, latest: Model) -> Bool {
     }
     :accept(choice) => shown.chosen_offer(choice) == latest.chosen_offer(choice)
     :undo => shown.history.last() == latest.history.last() and shown.wishes == latest.wishes
-    :work_at(_) | :aim_for(_) | :reload => true
+    :toggle_limit(wish) => shown.limits.at(wish) == latest.limits.at(wish)
+    :stretch(wish) => shown.listed_stretch(wish) == latest.listed_stretch(wish)
+    :slide_limit(_, _) | :work_at(_) | :aim_for(_) | :reload => true
   }
 }
 
@@ -216,14 +331,14 @@ test "a tab that's behind does just what it showed, or else only catches up" {
   set_time_limit(3m)
   steps: List<Step> = [
     :accept(0), :undo, :lock(:rent), :lock(:commute), :lock(:pets), :slide(:rent, 1),
-    :work_at(:harbor), :aim_for(3),
+    :work_at(:harbor), :aim_for(3), :toggle_limit(:rent),
   ]
   (other, tab) = (open_tab("/"), open_tab("/", browser: "behind"))
   var shown = Model {}
   for _ in 0..2 { shown.take_step(other, :accept(0)) }
   shown_text = other.stored(:local, "renter")
   var latest = copy shown
-  latest.take_step(other, steps[each(0..8)])
+  latest.take_step(other, steps[each(0..9)])
 
   for step in steps {
     tab.store(:local, "renter", shown_text)
