@@ -47,16 +47,26 @@ pub fn smallest_stretch(homes: [Home], search: Search, wish: Wish) -> Stretch? {
     search.limits.rule_out(wish, stretch.to) and not search.locks.has(wish)
   }
 
-  others = search.limits.replacing(wish, none)
-  beyond = homes.filter(home => {
-    search.limits.rule_out(wish, home.terms.at(wish))
-      and others.allow(home.terms)
-      and search.wishes.can_reach(home.terms, search.locks)
-  })
+  beyond = homes.filter(home => is_only_past(home.terms, search, wish))
+  prove every amount: i32 {
+    if on_offer(homes, limited(search, wish, amount)) > on_offer(homes, search) {
+      any home in beyond { not wish.is_looser(home.terms.at(wish), amount) }
+    }
+  } by {
+    stretching_adds(homes, search, wish, amount)
+  }
 
   nearest = try beyond.min_by(home => search.wishes.gap(home.terms, wish))
   to = nearest.terms.at(wish)
+  proof stretching_adds(homes, search, wish, to)
   Stretch { wish, to, gain: beyond.count(home => home.terms.at(wish) == to) }
+}
+
+// Whether this wish's limit is all that keeps the home out of reach.
+fn is_only_past(home: Terms, search: Search, wish: Wish) -> Bool {
+  search.limits.rule_out(wish, home.at(wish))
+    and search.limits.replacing(wish, none).allow(home)
+    and search.wishes.can_reach(home, search.locks)
 }
 
 // The homes that match, and those that the bargains are drawn from.
@@ -75,4 +85,19 @@ spec fn limited(search: Search, wish: Wish, amount: i32) -> Search {
   var changed = search
   changed.set_limit(wish, amount)
   changed
+}
+
+// A looser limit adds just the homes that it alone kept out, and any other adds none.
+proof fn stretching_adds(homes: [Home], search: Search, wish: Wish, amount: i32) {
+  spec gain = on_offer(homes, limited(search, wish, amount)) - on_offer(homes, search)
+  spec beyond = homes.filter(home => is_only_past(home.terms, search, wish))
+  claim if search.limits.rule_out(wish, amount) {
+    gain == beyond.count(home => not wish.is_looser(home.terms.at(wish), amount))
+  } else {
+    gain <= 0
+  }
+
+  if homes.size > 0 {
+    stretching_adds(homes[..homes.size - 1], search, wish, amount)
+  }
 }

@@ -11,10 +11,11 @@ const bargains_per_size = 3
 
 // The homes that don't match, but that some bargain could bring back.
 pub fn within_reach(homes: [Home], wishes: Terms, locks: [Wish], limits: Limits) -> List<Home> {
-  proved require limits.allow(wishes)
-  claim result.size + matching(homes, wishes).size == homes.count(
-    home => limits.allow(home.terms) and locks.all(wish => wishes.gap(home.terms, wish) <= 0)
-  )
+  claim if limits.allow(wishes) {
+    result.size + matching(homes, wishes).size == homes.count(
+      home => limits.allow(home.terms) and locks.all(wish => wishes.gap(home.terms, wish) <= 0)
+    )
+  }
 
   homes.filter(
     home => not wishes.admits(home.terms)

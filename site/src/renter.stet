@@ -1,7 +1,9 @@
 import json { Json }
 import ./advice { count_possible }
+import ./bargain { Bargain }
 import ./city { Workplace }
 import ./home { Home }
+import ./offers { offers }
 import ./search { Search }
 import ./terms { Terms, Wish }
 
@@ -20,6 +22,10 @@ pub fn Renter.agrees_on(self, wish: Wish, other: Renter) -> Bool {
   @search.wishes.at(wish) == other.search.wishes.at(wish)
     and @search.locks.has(wish) == other.search.locks.has(wish)
     and (wish != :commute or @workplace == other.workplace)
+}
+
+pub fn Renter.bargains(self, homes: [Home]) -> List<Bargain> {
+  offers(homes, @search.wishes, @search.locks, @search.limits, @goal)
 }
 
 // How many of the homes their locks and limits leave, if that's fewer than they'd like.

@@ -8,7 +8,6 @@ import ./bargain { Bargain }
 import ./city { Workplace }
 import ./home { matching }
 import ./listings { listings }
-import ./offers { offers }
 import ./renter { Example, Goal, Renter }
 import ./scale { Scale }
 import ./search { Deal, Search }
@@ -50,7 +49,7 @@ pub live example = Example.all.first_where(it => it.renter(@today) == @renter)
 
 pub live homes = listings(@workplace, @today)
 pub live matches = matching(@homes, @search.wishes)
-pub live bargains = offers(@homes, @search.wishes, @search.locks, @search.limits, @goal)
+pub live bargains = @renter.bargains(@homes)
 pub live too_few_left = @renter.too_few_left(@homes)
 
 // A wish that stopped at its limit, or a limit that stopped at its wish.

@@ -2,6 +2,7 @@
 import random { Rng }
 import test_tabs { BrowserTab, css, open_tab }
 import ./limits { Limits }
+import ./offers { offers }
 import ./reading { deals, limits_shown, lock_button, locks, test_day, verdict }
 import ./terms { Terms }
 import ./wording { amount_text, bargain_text, homes_text }

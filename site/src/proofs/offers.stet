@@ -43,6 +43,31 @@ spec fn is_covered(
   }
 }
 
+// Bounds that passed a limit could stop at it instead, with less strain and the same homes.
+proof fn gentlest_is_within_limits(
+  bounds: Terms,
+  wishes: Terms,
+  homes: [Terms],
+  locks: [Wish],
+  limits: Limits,
+  count: Int,
+) {
+  require limits.allow(wishes) and every home in homes { limits.allow(home) }
+  require is_gentlest(bounds, wishes, homes, locks, count)
+  claim limits.allow(bounds)
+
+  stopped = Terms {
+    rent: limits.stop(:rent, bounds.rent),
+    rooms: limits.stop(:rooms, bounds.rooms),
+    area: limits.stop(:area, bounds.area),
+    commute: limits.stop(:commute, bounds.commute),
+    pets: limits.stop(:pets, bounds.pets),
+    move_in: limits.stop(:move_in, bounds.move_in),
+  }
+
+  prove is_way(stopped, wishes, homes, locks, count)
+}
+
 proof fn gentlest_is_listed(
   proposed: [Terms],
   listed: [Bargain],
@@ -54,7 +79,7 @@ proof fn gentlest_is_listed(
 ) {
   spec reachable = reachable_terms(homes, wishes, locks, limits)
 
-  require count >= 1 and every offer in listed { offer.from == wishes }
+  require count >= 1 and limits.allow(wishes) and every offer in listed { offer.from == wishes }
   require any bounds in proposed { is_gentlest(bounds, wishes, reachable, locks, count) }
   require every bounds in proposed { is_covered(bounds, listed, homes, wishes, locks, limits) }
 
@@ -63,6 +88,7 @@ proof fn gentlest_is_listed(
   }
 
   if proposed.first_where(it => is_gentlest(it, wishes, reachable, locks, count)) is some(bounds) {
+    gentlest_is_within_limits(bounds, wishes, reachable, locks, limits, count)
     adds_only_reachable(bounds, homes, wishes, locks, limits)
     if listed.first_where(
       it => bounds.admits(it.to) and matching(homes, it.to).size == matching(homes, bounds).size
