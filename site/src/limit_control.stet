@@ -54,6 +54,6 @@ view LimitButton(wish: Wish, has_limit: Bool, is_locked: Bool) {
 }
 
 table reason(obstacle: Obstacle) -> Str {
-  :limit => "Stopped at your limit. Move it to go further."
-  :wish  => "Stopped at your wish. It can’t be stricter."
+  :limit => "Stopped at your limit."
+  :wish  => "A limit can’t be stricter than its wish."
 }

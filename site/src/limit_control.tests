@@ -4,8 +4,8 @@ import ./reading { add_limit, bargains, deals, enter, gain, limits_shown, test_d
 
 with test_tabs
 
-const at_limit = "Stopped at your limit. Move it to go further."
-const at_wish = "Stopped at your wish. It can’t be stricter."
+const at_limit = "Stopped at your limit."
+const at_wish = "A limit can’t be stricter than its wish."
 
 fn why(tab: BrowserTab) -> Text { tab.texts(css(".stopped")).join("") }
 
@@ -160,4 +160,23 @@ test "a finger can add, change and remove a limit in a phone's drawer" {
   expect not tab.overflows_horizontally(css("html, dialog, .summary"))
   tab.tap("Remove limit on bedrooms")
   expect limits_shown(tab) == Limits {}
+}
+
+test "on a small phone, saying why moves nothing, and closing the drawer keeps a typed limit" {
+  tab = open_tab("/")
+  tab.resize(320, 740)
+  tab.click("Change or lock wishes")
+  tab.click("Add limit on rent")
+  height = tab.bounding_box(css(".wish-rent")).height
+  for (field, typed, line) in [
+    ("Rent in $/mo", "1800", at_limit),
+    ("Rent limit in $/mo", "900", at_wish),
+  ] {
+    enter(tab, field, typed)
+    expect why(tab) == line and tab.bounding_box(css(".wish-rent")).height == height
+  }
+
+  tab.type("Rent limit in $/mo", "1650")
+  tab.press("escape")
+  expect tab.texts(css(".summary li"))[0] == "$1,500 limit $1,650"
 }
