@@ -146,6 +146,7 @@ test "Stretch only brings the page up to date if another tab has changed its row
 test "a double click stretches a limit once" {
   tab = open_tab_with_four_limits()
   tab.click("20 homes")
+  tab.scroll_by(css("h1"), 0.0, -500.0)  // Otherwise the first press would scroll its row away.
   tab.double_click("Stretch commute to 32 min")
   expect limits_shown(tab) == Limits { ..four_limits, commute: 32 }
 }

@@ -172,3 +172,18 @@ test "a stretch just after midnight doesn't go by the day before" {
   expect tab.value("Rent limit") == "1500"
   expect tab.is_visible("Your locks and limits rule out every home")
 }
+
+test "a new limit on a date that has passed starts today, and holds the wish once it has passed too" {
+  set_time_limit(2m)
+  tab = open_tab("/")
+  tab.click("10 homes")
+  april_5 = come_back(tab, 35)
+  april_5.click("Change or lock wishes")
+  april_5.click("Add limit on moving date")
+  april_7 = come_back(april_5, 2)
+  april_7.click("Change or lock wishes")
+  april_7.press_in("Moving date", "right")
+  expect april_7.is_visible("Stopped at your limit.")
+  april_7.press("escape")
+  expect date_marks(april_7)[0] == "Apr 5 has passed limit Apr 5"
+}
