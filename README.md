@@ -2,7 +2,7 @@
 
 An apartment search that answers an empty result with the smallest concessions that bring homes back. It searches 640 made-up listings in a made-up city, and runs in the browser with no server.
 
-Set your rent, bedrooms, floor area, commute, pets and moving date, and lock the wishes that you can't give up. While fewer homes match than you'd like to choose from, the page lists bargains, such as "Pay $40 more and move a week later". Point at one to see it on the map and the sliders, preview its homes, and accept it or undo it. Pick any dot on the map, or find it by address or district, to see that listing. Your search is kept in the browser.
+Set your rent, bedrooms, floor area, commute, pets and moving date. Lock the wishes that you can't give up, and limit how far the others may bend. While fewer homes match than you'd like to choose from, the page lists bargains, such as "Pay $40 more and move a week later". Point at one to see it on the map and the sliders, preview its homes, and accept it or undo it. Pick any dot on the map, or find it by address or district, to see that listing. Your search is kept in the browser.
 
 It's written in Stet, whose pages are experimental, and has only been tried in Chromium. It needs Node 22.15 or later, and its page tests need Chromium.
 
@@ -13,14 +13,17 @@ It's written in Stet, whose pages are experimental, and has only been tried in C
 
 ## The rules that it keeps
 
-These are **proved**, for any listings, wishes, locks and number of homes wanted.
+These are **proved**, for any listings, wishes, locks, limits and number of homes wanted.
 
 - **A locked wish is never loosened.** No listed bargain changes it, and nor does accepting a bargain or setting a wish by hand. Undo never loosens any wish.
-- That goes for every control on the page, apart from "Start as", which replaces the whole search. Otherwise, only the Lock and Unlock buttons change the locks, only the workplace's menu changes the workplace, and only the sliders, the typed amounts, Accept and Undo change the wishes or the accepted bargains.
+- **No wish is ever looser than its limit,** and no listed bargain would make it so. A wish and its limit stop at each other, and otherwise take just the amount that's asked, unless the wish is locked.
+- **A limit changes only when that very limit is set or removed,** and never while its wish is locked. That changes no wish, lock or accepted bargain.
+- Those go for every control on the page, apart from "Start as", which replaces the whole search. Otherwise, only the Lock and Unlock buttons change the locks, only the limits' controls and Stretch change the limits, only the workplace's menu changes the workplace, and only the sliders, the typed amounts, Accept and Undo change the wishes or the accepted bargains.
 - **Accepting a bargain yields exactly the number of homes that it promised.** They're the homes that it names for its preview, and none that matched before is lost.
 - **No bargain is offered if another listed one brings back the same homes while asking less on some wish and no more on any.** In fact, no way to bring back those homes asks less on any wish, listed or not.
-- **The smallest concessions are listed.** Of all the ways to loosen the unlocked wishes, the first bargain is the smallest that adds a home. The list also has the smallest that reaches the number you'd like, or gets as near as your locks allow. "Smallest" goes by the rates below, which a claim spells out.
-- There's always a bargain, unless you have enough homes or your locks allow no more. Each adds at least one home. There are seven at most, all different, with the smallest first.
+- **The smallest concessions are listed.** Of all the ways to loosen the unlocked wishes within their limits, the first bargain is the smallest that adds a home. The list also has the smallest that reaches the number you'd like, or gets as near as your locks and limits allow. "Smallest" goes by the rates below, which a claim spells out.
+- There's always a bargain, unless you have enough homes or your locks and limits allow no more. Each adds at least one home. There are seven at most, all different, with the smallest first.
+- **The advice's counts are exact:** how many homes your locks and limits leave, and how many more an unlocking or a stretch brings within reach. No smaller stretch of that limit brings any, and if none is found, none would help.
 - Undo, straight after accepting, puts the wishes back as they were. Later too, it takes back just what the latest bargain still concedes.
 - **A change by hand keeps the way back.** So long as a wish stays looser than it was before your bargains conceded it, undoing them all brings that amount back. Any other wish stays as you set it. The bargains grow and shrink by the rule below.
 - Locking or unlocking a wish changes no other lock, no wish and no accepted bargain. Changing a wish by hand changes no other wish. The accepted bargains keep their order and their other concessions, and one is dropped only if it has none left.
@@ -28,16 +31,17 @@ These are **proved**, for any listings, wishes, locks and number of homes wanted
 This is **where the proofs stop**.
 
 - They're about calls that return. That the search ends without a panic is only tested, and nothing checks its speed.
-- The claims about the page, in app.stet, rest on Stet's experimental model of pages, and on `change` in state.stet showing them the search before and after. They say which controls may make a change, but not that a control passes the right wish, amount or bargain, nor what's drawn.
-- A promised count is proved for one set of listings. That the workplace and the day are still the same at Accept is only tested, and so is that Undo and Lock act on what was shown.
+- The claims about the page, in app.stet, rest on Stet's experimental model of pages, and on `change` in state.stet showing them the search before and after. They say which controls may make a change, but not that a control passes the right wish, amount or bargain, nor what's drawn. They see a drag only once it's let go.
+- A promised count is proved for one set of listings. That the workplace and the day are still the same at Accept is only tested, and so is that Stretch, Undo and Lock act on what was shown. Unlock doesn't count again, so it still unlocks if another tab has just changed what that brings.
 - "Start as" is proved to wait for a yes, unless `has_own_search` says that nothing was changed. That function is only tested.
-- A saved search is **checked each time that it's read**, and turned down if Undo would loosen a wish. One that was edited by hand is otherwise accepted, and could describe its accepted bargains wrongly. Undo still loosens nothing there, but may take back more or less than its line says.
+- A saved search is **checked each time that it's read**, and turned down if Undo would loosen a wish, or a wish is past its limit. One that was edited by hand is otherwise accepted, and could describe its accepted bargains wrongly. Undo still loosens nothing there, but may take back more or less than its line says.
 - Browsers have no lock on their storage, so if two tabs save within a few milliseconds, one change may be lost.
 
 These are **only tested**.
 
 - Which other bargains are listed: whichever wishes you'd rather spare, the smallest way to do that is there, unless three that are no larger are. The list is compared with a plain model that tries every amount, on the 640 homes with up to 20 wanted, and on small markets with many ties.
-- The page passes the right values to the proved rules, and shows their answers. Its wishes, locks, count, bargains and accepted bargains are compared with a plain model after each step of some long sessions. The previews, sentences, cards, orders, histograms, map and advice about locks have examples.
+- The page passes the right values to the proved rules, and shows their answers. Its wishes, locks, limits, count, bargains, accepted bargains and advice are compared with a plain model after each step of some long sessions. The previews, sentences, cards, orders, histograms and map have examples.
+- That one drag is one change, that the page says why a wish or a limit stopped, and where limits are shown.
 - That the page says when the moving date has passed, and only then. So are the years on dates, the line about a save that couldn't be read, and the reading of a typed rent.
 - The listings, saving, two tabs at once, a tab that hasn't yet heard of another's change, a tab that's open overnight, the keyboard's ways to use the map, and the layout on a phone.
 
@@ -54,7 +58,7 @@ These are **only tested**.
   - Made as strict as it was before them all, or stricter, it leaves the bargains, and Undo keeps the new amount.
 - One drag of a wish's slider is one change. The page follows the drag, and the accepted bargains end as if the wish had jumped straight to where you let go. That's when it's saved, and when other tabs see it. Each press of a key is a change of its own.
 - A wish that no accepted bargain concedes is simply set, and Undo leaves it alone.
-- "Start as" begins a new search with its own wishes and locks, and asks first if you've changed anything, or began on an earlier day.
+- "Start as" begins a new search with its own wishes and locks and no limits, and asks first if you've changed anything, or began on an earlier day.
 - A typed amount counts once you press Enter, leave its field or close the drawer. The rent may have one leading dollar sign.
 - Tabs share one search. If another tab has just changed a wish or the workplace, or locked a wish that a bargain loosens, Accept does nothing but bring the page up to date. So does Undo if its bargain has changed or is no longer the latest, and Lock if its wish has changed.
 - A saved moving date stays on its day, even once that has passed. While it's before today, a line under the headline says so at every width, and a phone's summary marks it "has passed". Each home comes free every 91 days, so the listings never run out.
@@ -79,7 +83,7 @@ It's in site/src, with each file's tests and styles beside it.
 
 | Files | What they hold |
 |-|-|
-| terms, home, bargain, offers, search | The rules and their claims |
+| terms, limits, home, bargain, offers, search, advice | The rules and their claims |
 | gentlest | The search for the smallest concessions, and its claims |
 | proofs/ | The lemmas for gentlest and offers |
 | city, listings, renter, scale, wording, dollars | The made-up data, the sliders' ranges, the words and a typed rent |
@@ -92,4 +96,5 @@ Of Stet's own parts, it uses the look, icons, dialog, combobox, extra/zoomable a
 - toasts, since Undo should stay for as long as its bargain does.
 - tooltips, since a dot on the map opens a whole card, and a finger can't hover.
 - tabs, since the bargains, the matches and the map are meant to be seen together.
-- shortcuts and range_slider, since there are few commands, and each wish has only one limit.
+- shortcuts, since there are few commands.
+- range_slider for a wish and its limit, since a limit is optional and shows as a mark, and that part doesn't report when one thumb stops the other.
