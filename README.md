@@ -2,7 +2,7 @@
 
 An apartment search that answers an empty result with the smallest concessions that bring homes back. It searches 640 made-up listings in a made-up city, and runs in the browser with no server.
 
-Set your rent, bedrooms, floor area, commute, pets and moving date. Lock the wishes that you can't give up, and limit how far the others may bend. While fewer homes match than you'd like to choose from, the page lists bargains, such as "Pay $40 more and move a week later". Point at one to see it on the map and the sliders, preview its homes, and accept it or undo it. Pick any dot on the map, or find it by address or district, to see that listing. Your search is kept in the browser.
+Set your rent, bedrooms, floor area, commute, pets and moving date. Lock the wishes that you can't give up, and limit how far the others may bend. While fewer homes match than you'd like to choose from, the page lists bargains, such as "Pay $40 more and move a week later". Point at one to see it on the map and the sliders, preview its homes, and accept it or undo it. Pick any dot on the map, or find it by address or district, to see that listing and bargain for it. Your search is kept in the browser.
 
 It's written in Stet, whose pages are experimental, and has only been tried in Chromium. It needs Node 22.15 or later, and its page tests need Chromium.
 
@@ -76,6 +76,14 @@ These are **only tested**.
 - A limit shows beside its wish, as a mark on its slider, and in a phone's summary. A home's card says which of its facts are past a limit. With no limits, all six wishes fit in a window of 1400 by 900.
 - Limits are saved, and shared between tabs. A search that was saved before there were limits opens with none. A save with a wish past its limit is turned down.
 - If another tab has just set a limit that a bargain passes, Accept only brings the page up to date. So does Stretch if its row would no longer read the same, and so do adding and removing a limit that another tab has just changed.
+
+## A picked home
+
+- Under the card of a picked home that doesn't match is the bargain for that home, however many homes match already. It moves each wish that the home falls short of to the home's own amount, and no other wish. Its count takes in every home that it adds, and it follows the search.
+- "Bargain for this home" accepts it just as Accept does a listed bargain, and the home stays picked. A picked home that matches says "This home matches." and has no button.
+- **Locks and limits come first.** A home that falls short of a locked wish, or is past a limit, has no bargain and no button. A line names each lock and limit that's in the way, and the bargain appears once none is.
+- Pointing at the bargain, or focusing its button, previews it on the map and the sliders.
+- A bargain's title never breaks between "sq" and "ft", here or in the list.
 
 ## The code
 
