@@ -1,0 +1,51 @@
+// What it would take to have one particular home among the matches.
+import ./bargain { Bargain }
+import ./home { Home }
+import ./offers { is_fair }
+import ./search { Search }
+import ./terms { Terms, Wish }
+
+// A home is ruled out by the locked wishes that it falls short of, and the limits that it's past.
+pub type Prospect = matches | on_offer(Bargain) | ruled_out(locks: List<Wish>, limits: List<Wish>)
+
+pub fn prospect_of(home: Home, homes: [Home], search: Search) -> Prospect {
+  require homes.has(home)
+  claim (result is :matches) == search.wishes.admits(home.terms)
+
+  // The bargain keeps the rules of a listed one. It moves each wish that the home falls short of to
+  // the home's own amount, and no other.
+  claim if result is :on_offer(offer) {
+    is_fair(offer, homes, search.wishes, search.locks, search.limits)
+      and offer.added.has(home)
+      and every wish: Wish {
+        offer.to.at(wish)
+          == if search.wishes.gap(home.terms, wish) > 0 {
+            home.terms.at(wish)
+          } else {
+            search.wishes.at(wish)
+          }
+      }
+  }
+
+  // Only a lock or a limit stands in the way of a bargain, and each one that does is named.
+  claim if result is :ruled_out(locks, limits) {
+    locks.size + limits.size > 0 and every wish: Wish {
+      locks.has(wish) == (search.locks.has(wish) and search.wishes.gap(home.terms, wish) > 0)
+        and limits.has(wish) == not search.limits.allow(moved(search.wishes, wish, home))
+    }
+  }
+
+  unmet = search.wishes.unmet_by(home.terms)
+  if unmet.is_empty() { return :matches }
+  locked = unmet.filter(wish => search.locks.has(wish))
+  passed = unmet.filter(wish => search.limits.rule_out(wish, home.terms.at(wish)))
+  if not locked.is_empty() or not passed.is_empty() { return :ruled_out(locked, passed) }
+  :on_offer(Bargain.within(search.wishes.loosened_for(home.terms), search.wishes, homes))
+}
+
+// The wishes, with just this one at the home's amount.
+spec fn moved(wishes: Terms, wish: Wish, home: Home) -> Terms {
+  var changed = wishes
+  changed.set(wish, home.terms.at(wish))
+  changed
+}
