@@ -43,10 +43,7 @@ view BargainRow(offer: Bargain) {
     on.focusin={preview.point_at(offer)}
     on.focusout={preview.point_at(none)}
   >
-    <p class="gain">
-      <strong>"+{offer.added.size}"</strong>
-      if offer.added.size == 1 { " home" } else { " homes" }
-    </p>
+    <GainTile offer={offer}/>
     <div class="ask">
       <h3>{@sentence}</h3>
       <Changes offer={offer}/>
@@ -66,22 +63,29 @@ view BargainRow(offer: Bargain) {
         "Preview"
         <Icon name={if @is_open { icons.chevron_up } else { icons.chevron_down }}/>
       </button>
-      <AcceptButton offer={offer} sentence={@sentence}/>
+      <AcceptButton offer={offer} aria-label="Accept: {@sentence}">"Accept"</AcceptButton>
     </div>
     if @is_open { <div class="added"><HomeCards homes={offer.added}/></div> }
   </li>
 }
 
-view AcceptButton(offer: Bargain, sentence: Str) {
+pub view GainTile(offer: Bargain) {
+  <p class="gain">
+    <strong>"+{offer.added.size}"</strong>
+    if offer.added.size == 1 { " home" } else { " homes" }
+  </p>
+}
+
+pub view AcceptButton(offer: Bargain, children: view(), ...button) {
   <DecidingButton
+    ...
     class="accept"
-    aria-label="Accept: {sentence}"
     on.decide={
       preview.point_at(none)
       state.accept(offer)
     }
   >
-    "Accept"
+    children()
   </DecidingButton>
 }
 

@@ -1,8 +1,8 @@
 import extra/zoomable { Zoomable }
 import ./city { District, coast_x, commute_radius, distance, map_size, parks, river_y }
 import ./home { Home, Point }
-import ./home_card { HomeCards }
 import ./home_finder { HomeFinder }
+import ./picked_home { PickedHome }
 import ./preview
 import ./state
 
@@ -43,9 +43,15 @@ pub view CityMap() {
       </Zoomable>
       <Legend/>
     </div>
-    <HomeFinder on.pick={pick(value)}/>
+    // A pick on the map doesn't scroll, since that would move the map under the pointer.
+    <HomeFinder
+      on.pick={
+        pick(value)
+        Window.scroll_into_view("picked")
+      }
+    />
     if @picked_id is some(id) {
-      <div id="picked"><HomeCards homes={[state.homes[id]]}/></div>
+      <PickedHome home={state.homes[id]}/>
     } else {
       <p class="muted">
         if not state.bargains.is_empty() { "Point at a bargain to light up its homes. " }

@@ -58,3 +58,11 @@ pub fn matches_on_every_page(tab: BrowserTab) -> List<Text> {
 
   addresses
 }
+
+pub fn find_home(tab: BrowserTab, address: Str) {
+  tab.type("Find a listing", address)
+  tab.press("enter")
+}
+
+// All that's under the picked home's card.
+pub fn prospect(tab: BrowserTab) -> Text { tab.texts(css("#picked .prospect")).join("") }

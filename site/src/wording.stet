@@ -68,6 +68,13 @@ fn delay_text(days: Int) -> Text {
   if days % 7 == 0 { "{days / 7} weeks" } else { days.with_noun("day", "days") }
 }
 
+// Why a home has no bargain, given the locks and the limits that are in its way.
+pub fn ruled_out_text(locks: [Wish], limits: [Wish]) -> Text {
+  causes = locks.map(wish => "your lock on {wish.label.lower_ascii()}")
+    + limits.map(wish => "your limit on {wish.label.lower_ascii()}")
+  "There’s no bargain for this home, because of {listed(causes)}."
+}
+
 // Joins phrases as in "this, that and the other".
 pub fn listed(phrases: [Text]) -> Text {
   last = phrases.last() else return ""

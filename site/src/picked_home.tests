@@ -1,0 +1,160 @@
+import test_tabs { BrowserTab, css, open_blank_tab, open_tab, wait }
+import ./listings { listings }
+import ./reading {
+  add_limit, bargains, deals, enter, find_home, matches, prospect, test_day, verdict,
+}
+import ./terms { Wish }
+
+with test_tabs
+
+const button = "Bargain for this home"
+
+fn offered(gain: Str, sentence: Str) -> Text { "{gain} {sentence} {button}" }
+
+fn wishes(tab: BrowserTab) -> List<Text> { Wish.all.map(wish => tab.value(wish.label)) }
+
+fn expect_in_window(tab: BrowserTab, width: Int, height: Int) {
+  box = tab.bounding_box(css("#picked"))
+  expect box.x >= 0.0 and box.x + box.width <= F64(width)
+  expect box.y >= 0.0 and box.y + box.height <= F64(height)
+  expect not tab.overflows_horizontally(css("html, #picked, #picked .prospect"))
+}
+
+test "a home that's picked on the map is bargained for in one press, and stays picked" {
+  set_time_limit(2m)
+  tab = open_tab("/")
+  tab.resize(1400, 900)
+  listed = bargains(tab)
+  (place, map) = (listings(:city_hall, test_day)[439].place, tab.bounding_box(css("#map")))
+  tab.point_at(css("#map"), F64(place.x), F64(place.y))
+  tab.pointer_down()
+  tab.pointer_up()
+  wait(1s)
+  expect prospect(tab) == offered("+1 home", "Pay $190 more")
+  expect listed.size == 6 and bargains(tab) == listed
+  expect tab.bounding_box(css("#map")) == map
+  expect_in_window(tab, 1400, 900)
+
+  tab.click(button)
+  expect tab.value("Rent") == "1690" and verdict(tab) == "1 home matches."
+  expect deals(tab) == ["Agreed: Pay $190 more"]
+  expect tab.texts(css("#picked h3")) == ["440 Garnet St"]
+  expect prospect(tab) == "This home matches." and tab.count(button) == 0
+
+  tab.click("Undo")
+  expect tab.value("Rent") == "1500" and prospect(tab) == offered("+1 home", "Pay $190 more")
+}
+
+test "the keyboard alone can bargain for a home, which can be undone after a reload" {
+  set_time_limit(2m)
+  tab = open_tab("/")
+  first_wishes = wishes(tab)
+  find_home(tab, "369 Maple St")
+  expect prospect(tab)
+    == offered("+3 homes", "Pay $60 more, commute 10 minutes longer and move 8 days later")
+  for _ in 0..2 { tab.press("tab") }
+  expect tab.is_focused(button)
+  tab.press(each("enter", "space"))
+  expect wishes(tab) == ["1560", "2", "850", "35", "1", "{test_day + 38}"]
+  expect matches(tab).sorted() == ["275 Maple St", "369 Maple St", "423 Anchor Ave"]
+  expect tab.is_focused(css("h1"))
+
+  tab.reload()
+  tab.press_in("Undo", "enter")
+  expect wishes(tab) == first_wishes
+}
+
+test "a home has its bargain even when enough homes match" {
+  set_time_limit(2m)
+  tab = open_tab("/")
+  tab.click("Accept: Commute 19 minutes longer")
+  expect verdict(tab) == "6 homes match." and bargains(tab).is_empty()
+  find_home(tab, "2 Tanner Road")
+  expect prospect(tab) == "This home matches."
+  find_home(tab, "440 Garnet St")
+  expect prospect(tab) == offered("+4 homes", "Pay $190 more")
+
+  tab.click(button)
+  expect verdict(tab) == "10 homes match."
+  expect deals(tab) == ["Agreed: Commute 19 minutes longer", "Agreed: Pay $190 more"]
+  tab.click("Undo")
+  expect (tab.value("Rent"), tab.value("Commute"), verdict(tab)) == ("1500", "44", "6 homes match.")
+}
+
+test "a home's bargain follows the wishes and the workplace" {
+  set_time_limit(2m)
+  tab = open_tab("/")
+  find_home(tab, "440 Garnet St")
+  enter(tab, "Rent in $/mo", "1600")
+  expect prospect(tab) == offered("+1 home", "Pay $90 more")
+  enter(tab, "Rent in $/mo", "1500")
+  tab.type("Workplace", "To the university")
+  expect prospect(tab) == offered("+5 homes", "Pay $190 more and commute 20 minutes longer")
+  tab.click(button)
+  expect verdict(tab) == "5 homes match."
+}
+
+test "on a phone, a home's bargain is in view once it's found, and a tap accepts it" {
+  set_time_limit(2m)
+  tab = open_blank_tab()
+  tab.add_touch_screen()
+  tab.visit("/")
+  tab.resize(390, 800)
+  find_home(tab, "1 Willow Ave")
+  expect prospect(tab) == offered("+14 homes", "Pay $670 more and move 6 weeks later")
+  expect_in_window(tab, 390, 800)
+
+  tab.tap(button)
+  expect tab.texts(css(".summary li"))
+    == ["$2,170", "2 bedrooms", "850 sq ft", "25 min", "Locked: Cats OK", "May 12"]
+  expect verdict(tab) == "14 homes match."
+}
+
+fn because_of(causes: Str) -> Text { "There’s no bargain for this home, because of {causes}." }
+
+test "a home has no bargain while a lock or a limit is in its way, and a line names each" {
+  set_time_limit(2m)
+  tab = open_tab("/")
+  find_home(tab, "369 Maple St")
+  tab.click("Lock floor area")
+  add_limit(tab, :rent, 1550)
+  expect prospect(tab) == because_of("your limit on rent") and tab.count(button) == 0
+  for lock in ["Lock rent", "Lock moving date"] { tab.click(lock) }
+  expect prospect(tab)
+    == because_of("your lock on rent, your lock on moving date and your limit on rent")
+
+  tab.click("Lock rent")
+  tab.type("Rent limit", "1560")
+  expect prospect(tab) == because_of("your lock on moving date") and tab.count(button) == 0
+  tab.click("Lock moving date")
+  tab.click(button)
+  expect tab.value("Rent") == "1560" and verdict(tab) == "3 homes match."
+}
+
+test "a tab that's behind only catches up, if another has made its bargain out of date" {
+  set_time_limit(2m)
+  (other, tab) = (open_tab("/"), open_tab("/", browser: "behind"))
+  for it in [other, tab] { find_home(it, "440 Garnet St") }
+  match each(0..4) {
+    0 => other.click("Lock rent")
+    1 => add_limit(other, :rent, 1680)
+    2 => other.type("Commute", "44")
+    else => other.type("Workplace", "To the university")
+  }
+
+  tab.store(:local, "renter", other.stored(:local, "renter"), is_heard: false)
+  expect prospect(tab) != prospect(other)
+  tab.click(button)
+  expect deals(tab).is_empty() and wishes(tab) == wishes(other) and prospect(tab) == prospect(other)
+}
+
+test "a click doesn't accept a bargain that a typed amount has changed on the way" {
+  set_time_limit(2m)
+  tab = open_tab("/")
+  tab.resize(1400, 900)
+  find_home(tab, "440 Garnet St")
+  tab.type("Commute in min", "44")
+  expect prospect(tab) == offered("+1 home", "Pay $190 more")
+  tab.click(button)
+  expect deals(tab).is_empty() and prospect(tab) == offered("+4 homes", "Pay $190 more")
+}
