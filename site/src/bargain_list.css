@@ -30,6 +30,7 @@ header { display: flex; flex-wrap: wrap; align-items: baseline; gap: 0 0.75rem }
 .enough .gain { background: var(--offer); color: var(--card) }
 
 h3 { font-size: 1.15rem; line-height: 1.25 }
+.unit { white-space: nowrap }
 
 .changes { display: flex; flex-wrap: wrap; gap: 0 0.9rem; margin-top: 0.25rem; color: var(--muted-foreground); font-size: 0.8rem }
 .changes li { display: flex; align-items: center; gap: 0.3rem }

@@ -5,7 +5,7 @@ import ./home_card { HomeCards, WishIcon }
 import ./preview
 import ./state
 import ./verdict { DecidingButton }
-import ./wording { amount_text, bargain_text }
+import ./wording { amount_text, area_unit, bargain_text }
 
 const most_faces = 3
 
@@ -45,7 +45,7 @@ view BargainRow(offer: Bargain) {
   >
     <GainTile offer={offer}/>
     <div class="ask">
-      <h3>{@sentence}</h3>
+      <h3><BargainTitle sentence={@sentence}/></h3>
       <Changes offer={offer}/>
     </div>
     <div class="buttons">
@@ -67,6 +67,14 @@ view BargainRow(offer: Bargain) {
     </div>
     if @is_open { <div class="added"><HomeCards homes={offer.added}/></div> }
   </li>
+}
+
+// A bargain's sentence, which never breaks between "sq" and "ft".
+pub view BargainTitle(sentence: Str) {
+  (before, after) = sentence.cut_text(area_unit)
+
+  {before}
+  if after is some(rest) { <span class="unit">{area_unit}</span>{rest} }
 }
 
 pub view GainTile(offer: Bargain) {

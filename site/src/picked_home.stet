@@ -1,5 +1,5 @@
 import ./bargain { Bargain }
-import ./bargain_list { AcceptButton, GainTile }
+import ./bargain_list { AcceptButton, BargainTitle, GainTile }
 import ./home { Home }
 import ./home_card { HomeCards }
 import ./prospect { prospect_of }
@@ -23,7 +23,7 @@ pub view PickedHome(home: Home) {
 view HomeBargain(offer: Bargain) {
   <div class="prospect offer">
     <GainTile offer={offer}/>
-    <h4 id="picked-bargain">{bargain_text(offer.from, offer.to)}</h4>
+    <h4 id="picked-bargain"><BargainTitle sentence={bargain_text(offer.from, offer.to)}/></h4>
     <AcceptButton offer={offer} aria-describedby="picked-bargain">
       "Bargain for this home"
     </AcceptButton>

@@ -158,3 +158,22 @@ test "a click doesn't accept a bargain that a typed amount has changed on the wa
   tab.click(button)
   expect deals(tab).is_empty() and prospect(tab) == offered("+4 homes", "Pay $190 more")
 }
+
+test "no phone breaks a title between sq and ft, under the card or in the list" {
+  set_time_limit(2m)
+  tab = open_tab("/")
+  tab.click("A family with a dog")
+  find_home(tab, "369 Maple St")
+  tab.click("Lock pets")
+  tab.click("20 homes")
+  for width in 320..=430 by 10 {
+    tab.resize(width, 800)
+    for title in ["#bargains h3", "#picked h4"] {
+      units = tab.bounding_boxes(css("{title} .unit"))
+      expect units.size == tab.texts(css(title)).count(text => text.contains("sq ft")) > 0
+
+      // Two lines would be over 40 pixels high.
+      expect units.all(box => box.height < 30.0)
+    }
+  }
+}

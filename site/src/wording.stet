@@ -16,7 +16,9 @@ pub fn amount_text(wish: Wish, amount: Int, today: Int) -> Text {
 
 fn dollars_text(amount: Int) -> Text { "${amount.with_commas()}" }
 
-fn area_text(amount: Int) -> Text { "{amount.with_commas()} sq ft" }
+pub const area_unit = "sq ft"
+
+fn area_text(amount: Int) -> Text { "{amount.with_commas()} {area_unit}" }
 
 table pet_policy(level: Int) -> Str {
   0    => "No pets"
