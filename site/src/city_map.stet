@@ -10,17 +10,10 @@ import ./state
 const picking_distance = 20.0
 
 pub view CityMap() {
-  var picked_id: Int? = none
-
-  fn pick(id: Int?) {
-    @picked_id = id
-    preview.point_at_home(none)
-  }
-
   fn pick_nearest(event: PointerEvent) {
     place = Point { x: to_map(event.x / event.width), y: to_map(event.y / event.height) }
     near = state.homes.filter(home => distance(home.place, place) <= picking_distance)
-    pick(near.min_by(home => distance(home.place, place))?.id)
+    preview.pick(near.min_by(home => distance(home.place, place))?.id)
   }
 
   <section aria-label="Map">
@@ -38,7 +31,7 @@ pub view CityMap() {
           for district in District.all {
             <text x={district.x} y={district.y}>{district.label}</text>
           }
-          <Pins picked_id={@picked_id}/>
+          <Pins/>
         </svg>
       </Zoomable>
       <Legend/>
@@ -46,12 +39,12 @@ pub view CityMap() {
     // A pick on the map doesn't scroll, since that would move the map under the pointer.
     <HomeFinder
       on.pick={
-        pick(value)
+        preview.pick(value)
         Window.scroll_into_view("picked")
       }
     />
-    if @picked_id is some(id) {
-      <PickedHome home={state.homes[id]}/>
+    if preview.picked is some(home) and preview.prospect is some(prospect) {
+      <PickedHome home={home} prospect={prospect}/>
     } else {
       <p class="muted">
         if not state.bargains.is_empty() { "Point at a bargain to light up its homes. " }
@@ -92,7 +85,7 @@ view Commutes() {
   <path class="work" d="M{work.x} {work.y - 12}l12 12l-12 12l-12 -12z"/>
 }
 
-view Pins(picked_id: Int?) {
+view Pins() {
   // A few matches should stand out, but many mustn't cover each other.
   radius = if state.matches.size > 40 { 6 } else { 9 }
 
@@ -104,7 +97,7 @@ view Pins(picked_id: Int?) {
       <circle class="pin offered" cx={home.place.x} cy={home.place.y} r="10"/>
     }
   }
-  if (preview.home_id else picked_id) is some(id) {
+  if (preview.home_id else preview.picked?.id) is some(id) {
     <circle class="halo" cx={state.homes[id].place.x} cy={state.homes[id].place.y} r="16"/>
   }
 }

@@ -2,15 +2,15 @@ import ./bargain { Bargain }
 import ./bargain_list { AcceptButton, BargainTitle, GainTile }
 import ./home { Home }
 import ./home_card { HomeCards }
-import ./prospect { prospect_of }
-import ./state
+import ./preview
+import ./prospect { Prospect }
 import ./wording { bargain_text, ruled_out_text }
 
 // The card of the home that's picked on the map, and what it would take to have it.
-pub view PickedHome(home: Home) {
+pub view PickedHome(home: Home, prospect: Prospect) {
   <div id="picked">
     <HomeCards homes={[home]}/>
-    match prospect_of(home, state.homes, state.search) {
+    match prospect {
       :matches => <p class="prospect matches">"This home matches."</p>
       // Leaving a typed amount for the button can change the bargain in mid-click. The key makes
       // that another button, so that nobody accepts what they haven't seen.
@@ -21,7 +21,13 @@ pub view PickedHome(home: Home) {
 }
 
 view HomeBargain(offer: Bargain) {
-  <div class="prospect offer">
+  <div
+    class="prospect offer"
+    on.pointerenter={preview.point_at(offer)}
+    on.pointerleave={preview.point_at(none)}
+    on.focusin={preview.point_at(offer)}
+    on.focusout={preview.point_at(none)}
+  >
     <GainTile offer={offer}/>
     <h4 id="picked-bargain"><BargainTitle sentence={bargain_text(offer.from, offer.to)}/></h4>
     <AcceptButton offer={offer} aria-describedby="picked-bargain">

@@ -110,6 +110,25 @@ test "on a phone, a home's bargain is in view once it's found, and a tap accepts
   expect verdict(tab) == "14 homes match."
 }
 
+fn previewed(tab: BrowserTab) -> (Int, List<Text>) {
+  (tab.count(css(".pin.offered")), tab.texts(css(".wish .stretch")))
+}
+
+test "the pointer and the focus preview a home's bargain, for as long as it's on offer" {
+  set_time_limit(2m)
+  tab = open_tab("/")
+  find_home(tab, "369 Maple St")
+  expect previewed(tab) == (0, [])
+  tab.hover(button)
+  expect previewed(tab) == (3, ["→ $1,560", "→ 35 min", "→ Apr 8"])
+  tab.hover(css("h1"))
+  expect previewed(tab) == (0, [])
+  tab.focus(button)
+  expect previewed(tab) == (3, ["→ $1,560", "→ 35 min", "→ Apr 8"])
+  open_tab("/").click("Lock rent")
+  expect previewed(tab) == (0, [])
+}
+
 fn because_of(causes: Str) -> Text { "There’s no bargain for this home, because of {causes}." }
 
 test "a home has no bargain while a lock or a limit is in its way, and a line names each" {
