@@ -196,3 +196,31 @@ test "no phone breaks a title between sq and ft, under the card or in the list" 
     }
   }
 }
+
+test "a bargain that touches every wish fits a small phone" {
+  set_time_limit(2m)
+  tab = open_tab("/")
+  tab.click("Lock pets")
+  strictest = ["600", "4", "1600", "5", "3", "{test_day}"]
+  for at, wish in Wish.all { tab.type(wish.label, strictest[at]) }
+  tab.resize(320, 568)
+  find_home(tab, "369 Maple St")
+  expect tab.texts(css("#picked h4")) == [
+    "Pay $960 more, give up a bedroom, take 660 sq ft less, commute 30 minutes longer, "
+      + "bring no dog and move 38 days later",
+  ]
+  expect_in_window(tab, 320, 568)
+}
+
+test "a home's bargain follows the day, once the home's date has gone by" {
+  set_time_limit(2m)
+  tab = open_tab("/")
+  tab.click("10 homes")            // This saves the search, so that its date stays on March 31.
+  find_home(tab, "440 Garnet St")  // It's free on March 6, and then on June 5.
+  tab.hide()
+  wait(24h * 6 + 1m)
+  tab.show()
+  expect tab.texts(css("#picked h4")) == ["Pay $190 more and move 66 days later"]
+  tab.click(button)
+  expect prospect(tab) == "This home matches."
+}

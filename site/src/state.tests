@@ -1,11 +1,12 @@
 // Uses the page beside a plain model of README.md's rules, and reads it all back after each step.
 import random { Rng }
 import test_tabs { BrowserTab, css, open_tab }
+import ./home { Home }
 import ./limits { Limits }
 import ./offers { offers }
-import ./reading { deals, limits_shown, lock_button, locks, test_day, verdict }
+import ./reading { deals, find_home, limits_shown, lock_button, locks, prospect, test_day, verdict }
 import ./terms { Terms }
-import ./wording { amount_text, bargain_text, homes_text }
+import ./wording { amount_text, bargain_text, homes_text, ruled_out_text }
 
 with test_tabs
 
@@ -24,6 +25,8 @@ type Step =
   | toggle_limit(Wish)
   | slide_limit(Wish, Quarter)
   | stretch(Wish)
+  | pick(id: Int)
+  | bargain_for_picked
 
 data Model {
   wishes: Terms = Terms {
@@ -40,6 +43,7 @@ data Model {
   goal: Goal = 5,
   // These are the wishes that Undo would go back to, oldest first.
   history: List<Terms> = [],
+  picked_id: Int? = none,
 }
 
 fn Model.offers(self) -> List<Bargain> {
@@ -112,6 +116,44 @@ fn gain_text(gain: Int) -> Text {
   if gain == 0 { "wouldn’t help by itself" } else { "brings {homes_text(gain)} within reach" }
 }
 
+fn Model.picked(self) -> Home? { listings(@workplace, test_day)[try @picked_id] }
+
+// The wishes, once each amount that the home falls short on has been copied into them.
+fn Model.copied_from(self, home: Home) -> Terms {
+  var copied = @wishes
+  for wish in Wish.all {
+    amount = home.terms.at(wish)
+    if slack(wish, amount) > slack(wish, @wishes.at(wish)) { copied.set(wish, amount) }
+  }
+
+  copied
+}
+
+// Where the picked home's bargain leads, if it has one.
+fn Model.picked_bargain(self) -> Terms? {
+  home = try @picked()
+  to = @copied_from(home)
+  if to != @wishes and @possible([home.terms]) == 1 { to } else { none }
+}
+
+fn Model.prospect_text(self) -> Text {
+  home = @picked() else return ""
+  to = @copied_from(home)
+  if to == @wishes { return "This home matches." }
+  if @picked_bargain() is none {
+    return ruled_out_text(
+      @locks.filter(wish => to.at(wish) != @wishes.at(wish)),
+      Wish.all.filter(
+        wish => @limits.at(wish) is some(limit) and slack(wish, to.at(wish)) > slack(wish, limit)
+      ),
+    )
+  }
+
+  market = listings(@workplace, test_day)
+  gain = matching(market, to).size - matching(market, @wishes).size
+  "+{homes_text(gain)} {bargain_text(@wishes, to)} Bargain for this home"
+}
+
 // Takes the step in a page that shows this model, if it should have a control for it.
 fn Model.press(self, tab: BrowserTab, step: Step) {
   match step {
@@ -136,6 +178,8 @@ fn Model.press(self, tab: BrowserTab, step: Step) {
       tab.type("{wish.label} limit", "{amount_at(wish, quarter)}")
     }
     :stretch(wish) => tab.click(stretch_button(@listed_stretch(wish) else return))
+    :pick(id) => find_home(tab, listings(@workplace, test_day)[id].address)
+    :bargain_for_picked => if @picked_bargain() is not none { tab.click("Bargain for this home") }
   }
 }
 
@@ -170,7 +214,7 @@ fn Model.apply(edit self, step: Step) {
     :undo => @wishes = @history.pop() else return
     :work_at(chosen) => @workplace = chosen
     :aim_for(at) => @goal = goals[at]
-    :reload => {}
+    :reload => @picked_id = none
     :toggle_limit(wish) => {
       if @locks.has(wish) { return }
       @limits =
@@ -184,6 +228,12 @@ fn Model.apply(edit self, step: Step) {
     :stretch(wish) => {
       row = @listed_stretch(wish) else return
       @limits = @limits.replacing(wish, row.to)
+    }
+    :pick(id) => @picked_id = id
+    :bargain_for_picked => {
+      to = @picked_bargain() else return
+      @history.push(@wishes)
+      @wishes = to
     }
   }
 }
@@ -207,9 +257,10 @@ fn Model.expect_shown(self, tab: BrowserTab) {
 
   listed = @offers()
   expect reading.bargains(tab) == listed.map(offer => bargain_text(@wishes, offer.to))
-  expect tab.texts(css(".gain strong")) == listed.map(offer => "+{offer.added.size}")
+  expect tab.texts(css("#bargains .gain strong")) == listed.map(offer => "+{offer.added.size}")
   expect tab.texts(css(".changes li")) == listed.flat_map(offer => changes(@wishes, offer.to))
 
+  expect prospect(tab) == @prospect_text()
   expect limits_shown(tab) == @limits
   possible = @possible(@market())
   lines = tab.texts(css("#advice h2, #advice li"))
@@ -277,6 +328,18 @@ test "the page agrees with the model when most wishes have limits" {
   _ = follow(steps)
 }
 
+test "the page agrees with the model while homes are picked and bargained for" {
+  set_time_limit(3m)
+  var rng = random.new(u64(each(0..3))), steps: List<Step> = [:toggle_limit(:rent)]
+  steps.push(:slide_limit(:rent, 3))
+  for _ in 0..7 {
+    steps += [:pick(rng.below(640)), random_step(edit rng), :bargain_for_picked]
+    steps.push(random_step(edit rng))
+  }
+
+  _ = follow(steps)
+}
+
 test "a pile of deals is undone one at a time, even with every wish locked" {
   set_time_limit(2m)
   var steps: List<Step> = [
@@ -318,7 +381,8 @@ fn means_the_same(step: Step, shown: Model, latest: Model) -> Bool {
     :undo => shown.history.last() == latest.history.last() and shown.wishes == latest.wishes
     :toggle_limit(wish) => shown.limits.at(wish) == latest.limits.at(wish)
     :stretch(wish) => shown.listed_stretch(wish) == latest.listed_stretch(wish)
-    :slide_limit(_, _) | :work_at(_) | :aim_for(_) | :reload => true
+    :bargain_for_picked => shown.prospect_text() == latest.prospect_text()
+    :slide_limit(_, _) | :work_at(_) | :aim_for(_) | :reload | :pick(_) => true
   }
 }
 
