@@ -1,8 +1,8 @@
 // What it would take to have one particular home among the matches.
 import ./bargain { Bargain }
-import ./home { Home }
+import ./home { Home, matching }
 import ./offers { is_fair }
-import ./search { Search }
+import ./search { Search, accepted }
 import ./terms { Terms, Wish }
 
 // A home is ruled out by the locked wishes that it falls short of, and the limits that it's past.
@@ -47,5 +47,29 @@ pub fn prospect_of(home: Home, homes: [Home], search: Search) -> Prospect {
 spec fn moved(wishes: Terms, wish: Wish, home: Home) -> Terms {
   var changed = wishes
   changed.set(wish, home.terms.at(wish))
+  changed
+}
+
+// What a renter is left with once they've accepted a home's bargain.
+pub proof fn brings_the_home(home: Home, homes: [Home], search: Search, offer: Bargain) {
+  require homes.has(home) and prospect_of(home, homes, search) == :on_offer(offer)
+
+  spec after = accepted(search, offer)
+  claim matching(homes, after.wishes).has(home)
+  claim matching(homes, after.wishes).size == matching(homes, search.wishes).size + offer.added.size
+
+  // No wish has moved further than the home needs: any other way to have it gives up as much.
+  claim every rival: Terms {
+    if rival.admits(search.wishes) and rival.admits(home.terms) { rival.admits(after.wishes) }
+  }
+
+  // Undo puts back the wishes, and all the rest of the search.
+  claim accepted_and_undone(search, offer) == some(search)
+}
+
+fn accepted_and_undone(search: Search, offer: Bargain) -> Search? {
+  var changed = search
+  if not changed.accept(offer) { return none }
+  changed.undo()
   changed
 }

@@ -247,7 +247,7 @@ pub proof fn keeps_its_promise(search: Search, offer: Bargain, homes: [Home]) {
   }
 }
 
-spec fn accepted(search: Search, offer: Bargain) -> Search {
+pub spec fn accepted(search: Search, offer: Bargain) -> Search {
   var changed = search
   _ = changed.accept(offer)
   changed
