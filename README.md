@@ -15,14 +15,16 @@ It's written in Stet, whose pages are experimental, and has only been tried in C
 
 These are **proved**, for any listings, wishes, locks, limits and number of homes wanted.
 
-- **A locked wish is never loosened.** No listed bargain changes it, and nor does accepting a bargain or setting a wish by hand. Undo never loosens any wish.
-- **No wish is ever looser than its limit,** and no listed bargain would make it so. A wish and its limit stop at each other, and otherwise take just the amount that's asked, unless the wish is locked.
+- **A locked wish is never loosened.** No bargain changes it, whether it's listed or a picked home's, and nor does accepting a bargain or setting a wish by hand. Undo never loosens any wish.
+- **No wish is ever looser than its limit,** and no bargain would make it so. A wish and its limit stop at each other, and otherwise take just the amount that's asked, unless the wish is locked.
 - **A limit changes only when that very limit is set or removed,** and never while its wish is locked. That changes no wish, lock or accepted bargain.
-- Those go for every control on the page, apart from "Start as", which replaces the whole search. Otherwise, only the Lock and Unlock buttons change the locks, only the limits' controls and Stretch change the limits, only the workplace's menu changes the workplace, and only the sliders, the typed amounts, Accept and Undo change the wishes or the accepted bargains.
+- Those go for every control on the page, apart from "Start as", which replaces the whole search. Otherwise, only the Lock and Unlock buttons change the locks, only the limits' controls and Stretch change the limits, only the workplace's menu changes the workplace, and only the sliders, the typed amounts, Accept, "Bargain for this home" and Undo change the wishes or the accepted bargains.
 - **Accepting a bargain yields exactly the number of homes that it promised.** They're the homes that it names for its preview, and none that matched before is lost.
 - **No bargain is offered if another listed one brings back the same homes while asking less on some wish and no more on any.** In fact, no way to bring back those homes asks less on any wish, listed or not.
 - **The smallest concessions are listed.** Of all the ways to loosen the unlocked wishes within their limits, the first bargain is the smallest that adds a home. The list also has the smallest that reaches the number you'd like, or gets as near as your locks and limits allow. "Smallest" goes by the rates below, which a claim spells out.
-- There's always a bargain, unless you have enough homes or your locks and limits allow no more. Each adds at least one home. There are seven at most, all different, with the smallest first.
+- There's always a listed bargain, unless you have enough homes or your locks and limits allow no more. Each adds at least one home. There are seven at most, all different, with the smallest first.
+- **Once you've accepted a picked home's bargain, that home matches, and no wish has moved further than it needs.** You gain just the number of homes promised, and Undo, straight afterwards, puts the whole search back.
+- A picked home has a bargain unless it matches already, falls short of a locked wish or is past a limit. The locks and limits that are found to be in its way are exactly those that are.
 - **The advice's counts are exact:** how many homes your locks and limits leave, and how many more an unlocking or a stretch brings within reach. No smaller stretch of that limit brings any, and if none is found, none would help.
 - Undo, straight after accepting, puts the wishes back as they were. Later too, it takes back just what the latest bargain still concedes.
 - **A change by hand keeps the way back.** So long as a wish stays looser than it was before your bargains conceded it, undoing them all brings that amount back. Any other wish stays as you set it. The bargains grow and shrink by the rule below.
@@ -40,7 +42,8 @@ This is **where the proofs stop**.
 These are **only tested**.
 
 - Which other bargains are listed: whichever wishes you'd rather spare, the smallest way to do that is there, unless three that are no larger are. The list is compared with a plain model that tries every amount, on the 640 homes with up to 20 wanted, and on small markets with many ties.
-- The page passes the right values to the proved rules, and shows their answers. Its wishes, locks, limits, count, bargains, accepted bargains and advice are compared with a plain model after each step of some long sessions. The previews, sentences, cards, orders, histograms and map have examples.
+- The page passes the right values to the proved rules, and shows their answers. Its wishes, locks, limits, count, bargains, accepted bargains, advice and a picked home's bargain are compared with a plain model after each step of some long sessions. The previews, sentences, cards, orders, histograms and map have examples.
+- That the bargain under a card is for the home that you picked, that the home stays picked, and the words of the line that says why it has none.
 - That one drag is one change, that the page says why a wish or a limit stopped, and where limits are shown.
 - That the page says when the moving date has passed, and only then. So are the years on dates, the line about a save that couldn't be read, and the reading of a typed rent.
 - The listings, saving, two tabs at once, a tab that hasn't yet heard of another's change, a tab that's open overnight, the keyboard's ways to use the map, and the layout on a phone.
@@ -83,6 +86,7 @@ These are **only tested**.
 - "Bargain for this home" accepts it just as Accept does a listed bargain, and the home stays picked. A picked home that matches says "This home matches." and has no button.
 - **Locks and limits come first.** A home that falls short of a locked wish, or is past a limit, has no bargain and no button. A line names each lock and limit that's in the way, and the bargain appears once none is.
 - Pointing at the bargain, or focusing its button, previews it on the map and the sliders.
+- The picked card's picture is small, to leave room for the bargain. Finding a home by address scrolls its card and bargain into view. A pick on the map doesn't scroll.
 - A bargain's title never breaks between "sq" and "ft", here or in the list.
 
 ## The code
@@ -91,7 +95,7 @@ It's in site/src, with each file's tests and styles beside it.
 
 | Files | What they hold |
 |-|-|
-| terms, limits, home, bargain, offers, search, advice | The rules and their claims |
+| terms, limits, home, bargain, offers, search, advice, prospect | The rules and their claims |
 | gentlest | The search for the smallest concessions, and its claims |
 | proofs/ | The lemmas for gentlest and offers |
 | city, listings, renter, scale, wording, dollars | The made-up data, the sliders' ranges, the words and a typed rent |
