@@ -13,31 +13,47 @@ It's written in Stet, whose pages are experimental, and has only been tried in C
 
 ## The rules that it keeps
 
-These are **proved**, for any listings, wishes, locks, limits and number of homes wanted.
+These are **proved**, for any listings, wishes, locks, limits and number of homes wanted. A *limit* is the loosest amount that you'd accept for a wish, and to *stretch* it is to loosen it. A home is *within reach* if no lock or limit rules it out.
 
-- **A locked wish is never loosened.** No bargain changes it, whether it's listed or a picked home's, and nor does accepting a bargain or setting a wish by hand. Undo never loosens any wish.
-- **No wish is ever looser than its limit,** and no bargain would make it so. A wish and its limit stop at each other, and otherwise take just the amount that's asked, unless the wish is locked.
-- **A limit changes only when that very limit is set or removed,** and never while its wish is locked. That changes no wish, lock or accepted bargain.
-- Those go for every control on the page, apart from "Start as", which replaces the whole search. Otherwise, only the Lock and Unlock buttons change the locks, only the limits' controls and Stretch change the limits, only the workplace's menu changes the workplace, and only the sliders, the typed amounts, Accept, "Bargain for this home" and Undo change the wishes or the accepted bargains.
+Locks and limits:
+
+- **A locked wish is never loosened.** No bargain changes it, and it can't be changed by hand. Undo may tighten it, but never loosens any wish.
+- **No wish is ever looser than its limit,** and no bargain would make it so. A wish that's moved past its limit stops there, and a limit that's moved past its wish stops there.
+- **A limit changes only when that very limit is set or removed,** and never while its wish is locked. Changing a limit changes no wish, lock or accepted bargain.
+- No control on the page can break those rules, apart from "Start as", which replaces the whole search. Each part of the search is otherwise changed only by its own controls:
+  - the locks, by Lock and Unlock
+  - the limits, by their sliders, fields and buttons, and by Stretch
+  - the workplace, by its menu
+  - the wishes and accepted bargains, by the wishes' sliders and fields, Accept, "Bargain for this home" and Undo
+- Locking or unlocking a wish changes no other lock, no wish and no accepted bargain.
+- **When your locks and limits leave too few homes, the advice's counts are exact:** how many they leave, and how many more an unlocking or a stretch brings within reach. No smaller stretch of that limit brings any, and if none is found, none would help.
+
+Bargains:
+
 - **Accepting a bargain yields exactly the number of homes that it promised.** They're the homes that it names for its preview, and none that matched before is lost.
 - **No bargain is offered if another listed one brings back the same homes while asking less on some wish and no more on any.** In fact, no way to bring back those homes asks less on any wish, listed or not.
-- **The smallest concessions are listed.** Of all the ways to loosen the unlocked wishes within their limits, the first bargain is the smallest that adds a home. The list also has the smallest that reaches the number you'd like, or gets as near as your locks and limits allow. "Smallest" goes by the rates below, which a claim spells out.
+- **The smallest concessions are listed.** Of all the ways to loosen the unlocked wishes within their limits, the first bargain is the smallest that adds a home. The list also has the smallest that reaches the number you'd like, or gets as near as your locks and limits allow. "Smallest" goes by the rates under "Where the brief was silent".
 - There's always a listed bargain, unless you have enough homes or your locks and limits allow no more. Each adds at least one home. There are seven at most, all different, with the smallest first.
-- **Once you've accepted a picked home's bargain, that home matches, and no wish has moved further than it needs.** You gain just the number of homes promised, and Undo, straight afterwards, puts the whole search back.
-- A picked home has a bargain unless it matches already, falls short of a locked wish or is past a limit. The locks and limits that are found to be in its way are exactly those that are.
-- **The advice's counts are exact:** how many homes your locks and limits leave, and how many more an unlocking or a stretch brings within reach. No smaller stretch of that limit brings any, and if none is found, none would help.
-- Undo, straight after accepting, puts the wishes back as they were. Later too, it takes back just what the latest bargain still concedes.
-- **A change by hand keeps the way back.** So long as a wish stays looser than it was before your bargains conceded it, undoing them all brings that amount back. Any other wish stays as you set it. The bargains grow and shrink by the rule below.
-- Locking or unlocking a wish changes no other lock, no wish and no accepted bargain. Changing a wish by hand changes no other wish. The accepted bargains keep their order and their other concessions, and one is dropped only if it has none left.
+- **Once you've accepted a picked home's bargain, that home matches, and no wish has moved further than that home needs.** You gain just the number of homes promised.
+- A picked home has a bargain unless it matches already, falls short of a locked wish or is past a limit. If locks or limits are in its way, all of those are found, and no others.
+
+Undo, and changes by hand:
+
+- **Undo, straight after you accept a bargain, puts the search back as it was.** Later, it takes back just what the latest bargain still concedes.
+- A wish that you set by hand takes the amount that it's given, unless its lock or limit stops it. No other wish changes.
+- **A change by hand keeps the way back.** If bargains have loosened a wish, undoing them all brings back its amount from before them, so long as you've kept it looser than that. If you haven't, or no bargain loosened it, it stays as you set it.
+- A change by hand makes the accepted bargains grow or shrink, as "Where the brief was silent" describes. They keep their order and their other concessions, and one is dropped only if it has none left.
 
 This is **where the proofs stop**.
 
-- They're about calls that return. That the search ends without a panic is only tested, and nothing checks its speed.
-- The claims about the page, in app.stet, rest on Stet's experimental model of pages, and on `change` in state.stet showing them the search before and after. They say which controls may make a change, but not that a control passes the right wish, amount or bargain, nor what's drawn. They see a drag only once it's let go.
-- A promised count is proved for one set of listings. That the workplace and the day are still the same at Accept is only tested, and so is that Stretch, Undo and Lock act on what was shown. Unlock doesn't count again, so it still unlocks if another tab has just changed what that brings.
-- "Start as" is proved to wait for a yes, unless `has_own_search` says that nothing was changed. That function is only tested.
+- **They don't cover the way from your hand to a rule, or from a rule to the screen.** They say which controls may make a change, but not that a control acts only when you mean it to, or passes on the right wish, amount or bargain. Nor do they say what's drawn, even during a drag. REVIEWS.md has cases where this goes wrong by touch.
+- An amount is brought within its slider's range before the rules see it, so a typed rent of $550 becomes $600. That's only tested.
+- A promised count is proved for one workplace on one day. It's only tested that Accept notices if either has changed, and that Stretch, Undo and Lock act on what was shown. Unlock doesn't count again, so it still unlocks if another tab has just changed what that brings.
+- "Start as" is proved to wait for a yes, unless the page finds that you've changed nothing. That it finds this correctly is only tested.
 - A saved search is **checked each time that it's read**, and turned down if Undo would loosen a wish, or a wish is past its limit. One that was edited by hand is otherwise accepted, and could describe its accepted bargains wrongly. Undo still loosens nothing there, but may take back more or less than its line says.
 - Browsers have no lock on their storage, so if two tabs save within a few milliseconds, one change may be lost.
+- That the search always finishes, without crashing, is only tested, and nothing checks its speed.
+- The rules about controls are claimed in app.stet. They rest on Stet's experimental model of pages, and on `change` in state.stet, which shows them the search before and after each change.
 
 These are **only tested**.
 
