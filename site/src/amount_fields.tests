@@ -1,5 +1,7 @@
-import test_tabs { css }
+import random
+import test_tabs { BrowserTab, css }
 import ./reading { add_limit, deals, verdict }
+import ./terms { Wish }
 import ./touching { open_drawer, open_touch_screen, summary, swipe, tap, touch_at }
 
 with test_tabs
@@ -40,4 +42,61 @@ test "a tap on a slider sets it, and so does a sideways drag" {
   expect tab.is_visible("See 1 home") and deals(tab) == ["Agreed: Pay $300 more"]
   touch_at(tab, "Rent", [1800, 1200, 2100])
   expect tab.is_visible("See 5 homes") and deals(tab) == ["Agreed: Pay $600 more"]
+}
+
+const sliders = Wish.all.flat_map(wish => ["{wish.label}", "{wish.label} limit"])
+
+// A search with a bargain to lose, and with every slider there is.
+fn open_every_slider(width: Int) -> BrowserTab {
+  tab = open_touch_screen(1280, 800)
+  tab.press_in("Accept: Pay $30 more and commute 5 minutes longer", "enter")
+  tab.press_in("Lock pets", "enter")
+  for wish in Wish.all {
+    tab.press_in("Add limit on {wish.label.lower_ascii()}", "enter")
+    tab.press_in("{wish.label} limit", if wish is :rooms | :area | :pets { "home" } else { "end" })
+  }
+
+  tab.resize(width, 800)
+  if tab.is_visible("Change or lock wishes") { open_drawer(tab) }
+  tab
+}
+
+// What's saved, what's said and where each thumb is.
+fn everything(tab: BrowserTab) -> (Text?, Text, List<Text>) {
+  (tab.stored(:local, "renter"), tab.screen(), sliders.map(slider => tab.value(slider)))
+}
+
+test "a swipe that's more up or down than sideways scrolls and changes nothing, from any control" {
+  set_time_limit(4m)
+  width = each(390, 1280)
+  tab = open_every_slider(width)
+  var rng = random.new(u64(width))
+  at_first = everything(tab)
+  for control in sliders + ["Rent in $/mo", "Lock commute", "Remove limit on pets", "Workplace"] {
+    var has_scrolled = false
+    for up in [100.0, -100.0] {
+      share = 0.05 + 0.9 * rng.float()
+      if swipe(tab, control, share, right: 180.0 * rng.float() - 90.0, up: up) {
+        has_scrolled = true
+      }
+
+      expect everything(tab) == at_first
+    }
+
+    expect has_scrolled
+  }
+}
+
+test "a slanting swipe scrolls or sets its slider, and never does both" {
+  set_time_limit(3m)
+  slider = each("Rent", "Rent limit")
+  tab = open_every_slider(390)
+  for right in [40.0, -59.0, 59.0, 60.0, -60.0, 61.0, -61.0, 90.0] {
+    tab.type(slider, "1600")
+    before = everything(tab)
+    has_scrolled = swipe(tab, slider, 0.6, right: right, up: 60.0)
+    has_changed = everything(tab) != before
+    expect not (has_scrolled and has_changed)
+    if right.abs() != 60.0 { expect has_changed == (right.abs() > 60.0) }
+  }
 }
