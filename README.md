@@ -105,6 +105,10 @@ These are **only tested**.
 - The picked card's picture is small, to leave room for the bargain. Finding a home by address scrolls its card and bargain into view. A pick on the map doesn't scroll.
 - A bargain's title never breaks between "sq" and "ft", here or in the list.
 
+## Fingers, clicks and the map
+
+- **Scrolling changes nothing,** wherever the swipe starts. A finger on a slider sets nothing until it lifts, which is a tap, or has moved some 8 to 15 pixels. If it has by then gone further sideways than up or down, it's a drag. Otherwise it's a scroll. Either way it stays one until it lifts. A touch that stops a gliding page is part of that scroll.
+
 ## The code
 
 It's in site/src, with each file's tests and styles beside it.

@@ -1,9 +1,17 @@
 // The controls that a wish and its limit both have.
+import browser
 import ./dollars { Dollars }
 import ./scale { Scale }
 import ./state
 import ./terms { Wish }
 import ./wording { amount_text }
+
+// How many pixels a finger has to move before it's a swipe or a drag, and no longer a tap.
+const tap_distance = 8.0
+
+// What the finger on a slider is doing. The browser reports an amount as soon as one lands, but a
+// resting finger may yet scroll, so that amount only counts if it's then lifted.
+type Finger = absent | resting(x: F64, y: F64, amount: Int) | dragging | scrolling
 
 pub view AmountSlider(
   wish: Wish,
@@ -14,6 +22,37 @@ pub view AmountSlider(
   on.set: Int,
   ...input,
 ) {
+  var finger = Finger.absent
+
+  // A finger's pointer events end as a scroll begins, but it can still move the thumb after that.
+  fn follow_fingers(slider: HTMLInputElement) {
+    slider.on_touchstart(event => {
+      // The browser won't let a touch be canceled if it lands while the page is still scrolling.
+      @finger = if event.cancelable and event.target_touches is [touch] {
+        :resting(touch.client_x, touch.client_y, amount)
+      } else {
+        :scrolling
+      }
+    })
+
+    slider.on_touchmove(event => {
+      :resting(x, y, _) = @finger else return
+      touch = event.target_touches.first() else return
+      (across, down) = ((touch.client_x - x).abs(), (touch.client_y - y).abs())
+      if across.hypot(down) < tap_distance { return }
+      @finger = if across > down { :dragging } else { :scrolling }
+    })
+
+    // The browser may begin to scroll sooner, as it does on a page that's zoomed in.
+    slider.on_pointercancel(_ => if @finger is not :absent { @finger = :scrolling })
+    slider.on_touchend(_ => {
+      if @finger is :resting(_, _, tapped) { on.set(tapped) }
+      @finger = :absent
+    })
+
+    slider.on_touchcancel(_ => @finger = :absent)
+  }
+
   <input
     ...
     type="range"
@@ -24,7 +63,12 @@ pub view AmountSlider(
     step={scale.step}
     disabled={is_locked}
     value={amount}
-    on.input={on.set(value)}
+    on.mount={follow_fingers(element)}
+    on.input={match @finger {
+      :absent | :dragging => on.set(value)
+      :resting(x, y, _) => @finger = :resting(x, y, value)
+      :scrolling => {}
+    }}
   />
 }
 

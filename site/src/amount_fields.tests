@@ -1,5 +1,5 @@
 import random
-import test_tabs { BrowserTab, css }
+import test_tabs { BrowserTab, open_tab }
 import ./reading { add_limit, deals, verdict }
 import ./terms { Wish }
 import ./touching { open_drawer, open_touch_screen, summary, swipe, tap, touch_at }
@@ -39,9 +39,32 @@ test "a tap on a slider sets it, and so does a sideways drag" {
   tap(tab, "Accept: Pay $600 more")
   open_drawer(tab)
   touch_at(tab, "Rent", [1800])
+  expect tab.value("Rent") == "1800" and tab.value("Rent in $/mo") == "1800"
   expect tab.is_visible("See 1 home") and deals(tab) == ["Agreed: Pay $300 more"]
   touch_at(tab, "Rent", [1800, 1200, 2100])
   expect tab.is_visible("See 5 homes") and deals(tab) == ["Agreed: Pay $600 more"]
+}
+
+test "after a swipe, a tap or a touch that's interrupted, a slider follows keys and other tabs" {
+  set_time_limit(2m)
+  tab = open_touch_screen()
+  open_drawer(tab)
+  match each(0..3) {
+    0 => expect swipe(tab, "Commute", 0.9)
+    1 => touch_at(tab, "Commute", [25])
+    else => {
+      tab.finger_down("Commute", 200.0, 10.0)
+      tab.cancel_touch()
+    }
+  }
+
+  expect tab.value("Commute") == "25"
+  other = open_tab("/")
+  open_drawer(other)
+  other.type("Commute", "40")
+  expect tab.value("Commute") == "40"
+  tab.press_in("Commute", "right")
+  expect tab.value("Commute in min") == "41"
 }
 
 const sliders = Wish.all.flat_map(wish => ["{wish.label}", "{wish.label} limit"])
@@ -61,6 +84,12 @@ fn open_every_slider(width: Int) -> BrowserTab {
   tab
 }
 
+// Scrolls a control toward the middle of the window, so that a finger has room to swipe from it.
+fn make_room(tab: BrowserTab, control: Str) {
+  tab.hover(control)
+  tab.scroll_by(control, 0.0, tab.bounding_box(control).y - 400.0)
+}
+
 // What's saved, what's said and where each thumb is.
 fn everything(tab: BrowserTab) -> (Text?, Text, List<Text>) {
   (tab.stored(:local, "renter"), tab.screen(), sliders.map(slider => tab.value(slider)))
@@ -74,9 +103,10 @@ test "a swipe that's more up or down than sideways scrolls and changes nothing, 
   at_first = everything(tab)
   for control in sliders + ["Rent in $/mo", "Lock commute", "Remove limit on pets", "Workplace"] {
     var has_scrolled = false
-    for up in [100.0, -100.0] {
+    for up in [50.0, -50.0] {
+      make_room(tab, control)
       share = 0.05 + 0.9 * rng.float()
-      if swipe(tab, control, share, right: 180.0 * rng.float() - 90.0, up: up) {
+      if swipe(tab, control, share, right: 90.0 * rng.float() - 45.0, up: up) {
         has_scrolled = true
       }
 
@@ -89,10 +119,11 @@ test "a swipe that's more up or down than sideways scrolls and changes nothing, 
 
 test "a slanting swipe scrolls or sets its slider, and never does both" {
   set_time_limit(3m)
-  slider = each("Rent", "Rent limit")
+  slider = each("Floor area", "Commute limit")
   tab = open_every_slider(390)
   for right in [40.0, -59.0, 59.0, 60.0, -60.0, 61.0, -61.0, 90.0] {
-    tab.type(slider, "1600")
+    tab.type(slider, if slider == "Floor area" { "850" } else { "30" })
+    make_room(tab, slider)
     before = everything(tab)
     has_scrolled = swipe(tab, slider, 0.6, right: right, up: 60.0)
     has_changed = everything(tab) != before
