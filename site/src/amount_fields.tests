@@ -1,6 +1,6 @@
 import random
-import test_tabs { BrowserTab, open_tab }
-import ./reading { add_limit, deals, verdict }
+import test_tabs { BrowserTab, css, open_tab }
+import ./reading { add_limit, deals, locks, verdict }
 import ./terms { Wish }
 import ./touching { open_drawer, open_touch_screen, summary, swipe, tap, touch_at }
 
@@ -130,4 +130,48 @@ test "a slanting swipe scrolls or sets its slider, and never does both" {
     expect not (has_scrolled and has_changed)
     if right.abs() != 60.0 { expect has_changed == (right.abs() > 60.0) }
   }
+}
+
+// Opens the phone's drawer, and types a rent without Enter.
+fn type_rent(typed: Str, limit: Int? = none) -> BrowserTab {
+  tab = open_touch_screen()
+  open_drawer(tab)
+  if limit is some(amount) { add_limit(tab, :rent, amount) }
+  tab.type("Rent in $/mo", typed)
+  tab
+}
+
+test "a finger's drag comes after an amount that was typed before it" {
+  set_time_limit(2m)
+  tab = type_rent("1800")
+  touch_at(tab, "Rent", [1500, 2760])
+  expect tab.value("Rent in $/mo") == "2760"
+  tap(tab, "See 12 homes")
+  expect verdict(tab) == "12 homes match."
+}
+
+test "Lock holds the rent that was dragged to, and not the one that was typed before" {
+  set_time_limit(2m)
+  tab = type_rent("2500")
+  touch_at(tab, "Rent", [1500, 1700])
+  tap(tab, "Lock rent")
+  expect locks(tab) == [:rent, :pets] and tab.value("Rent") == "1700"
+  expect tab.is_visible("See 1 home")
+}
+
+test "a typed rent stops at the limit that it had before a finger moved that" {
+  set_time_limit(2m)
+  tab = type_rent("2500", limit: 1600)
+  touch_at(tab, "Rent limit", [1600, 2700])
+  tap(tab, css(".done"))
+  expect summary(tab)[0] == "$1,600 limit $2,700"
+}
+
+test "a swipe leaves a typed rent waiting, since it may be half typed" {
+  set_time_limit(2m)
+  tab = type_rent("1800")
+  expect swipe(tab, "Rent", 0.8)
+  expect tab.value("Rent") == "1500" and tab.is_focused("Rent in $/mo")
+  tap(tab, css(".done"))
+  expect summary(tab)[0] == "$1,800"
 }
