@@ -1,8 +1,9 @@
-import random
+import random { Rng }
 import test_tabs { BrowserTab, css, open_tab }
-import ./reading { add_limit, deals, locks, verdict }
+import ./reading { add_limit, deals, enter, locks, test_day, verdict }
+import ./scale { Scale }
 import ./terms { Wish }
-import ./touching { open_drawer, open_touch_screen, summary, swipe, tap, touch_at }
+import ./touching { open_drawer, open_touch_screen, place_of, summary, swipe, tap, touch_at }
 
 with test_tabs
 
@@ -174,4 +175,64 @@ test "a swipe leaves a typed rent waiting, since it may be half typed" {
   expect tab.value("Rent") == "1500" and tab.is_focused("Rent in $/mo")
   tap(tab, css(".done"))
   expect summary(tab)[0] == "$1,800"
+}
+
+const typed_wishes: List<(Wish, Text)> = [(:rent, "$/mo"), (:area, "sq ft"), (:commute, "min")]
+
+fn any_amount(edit rng: Rng, wish: Wish) -> Int {
+  scale = Scale.for_wish(wish, test_day)
+  scale.low + rng.below((scale.high - scale.low) / scale.step + 1) * scale.step
+}
+
+type Hand = finger_tap | finger_drag | mouse_drag
+
+fn Hand.set(self, tab: BrowserTab, wish: Wish, slider: Str, amount: Int) {
+  scale = Scale.for_wish(wish, test_day)
+  far_end: Int = if scale.fraction(amount) < 0.5 { scale.high } else { scale.low }
+  make_room(tab, slider)
+  match self {
+    :finger_tap => touch_at(tab, slider, [amount])
+    :finger_drag => touch_at(tab, slider, [far_end, amount])
+    :mouse_drag => {
+      for stop in [far_end, amount] {
+        (x, y) = place_of(tab, slider, stop)
+        tab.point_at(slider, x, y)
+        if stop == far_end { tab.pointer_down() }
+      }
+
+      tab.pointer_up()
+    }
+  }
+}
+
+test "typing in any field and then moving any slider ends as if each had been finished in turn" {
+  set_time_limit(5m)
+  hand = Hand.all[each(0..3)]
+  var rng = random.new(u64(Int(hand)))
+  tab = open_every_slider(390)
+  plain = open_tab("/", browser: "keys only")
+  plain.store(:local, "renter", tab.stored(:local, "renter"))
+  for (wish, unit) in typed_wishes {
+    for typed_name in ["{wish.label}", "{wish.label} limit"] {
+      other = Wish.all[rng.below(6)]
+      for (moved, slider) in [
+        (wish, "{wish.label}"),
+        (wish, "{wish.label} limit"),
+        (other, "{other.label}"),
+      ] {
+        (typed, amount) = (any_amount(edit rng, wish), any_amount(edit rng, moved))
+        enter(plain, "{typed_name} in {unit}", "{typed}")
+        plain.type(slider, "{amount}")
+
+        tab.type("{typed_name} in {unit}", "{typed}")
+        if rng.below(4) == 0 { tab.press("enter") }
+        hand.set(tab, moved, slider, amount)
+        expect tab.stored(:local, "renter") == plain.stored(:local, "renter")
+        for name in ["{wish.label}", "{wish.label} limit"] {
+          expect tab.value(name) == plain.value(name)
+          expect tab.value("{name} in {unit}") == tab.value(name)
+        }
+      }
+    }
+  }
 }
