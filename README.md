@@ -78,7 +78,7 @@ These are **only tested**.
 - One drag of a wish's slider is one change. The page follows the drag, and the accepted bargains end as if the wish had jumped straight to where you let go. That's when it's saved, and when other tabs see it. Each press of a key is a change of its own.
 - A wish that no accepted bargain concedes is simply set, and Undo leaves it alone.
 - "Start as" begins a new search with its own wishes and locks and no limits, and asks first if you've changed anything, or began on an earlier day.
-- A typed amount counts once you press Enter, leave its field or close the drawer. The rent may have one leading dollar sign.
+- A typed amount counts once you press Enter, leave its field or close the drawer. Tapping or dragging any slider leaves the field, so the typed amount counts first. Scrolling doesn't. The rent may have one leading dollar sign.
 - Tabs share one search. If another tab has just changed a wish or the workplace, or locked a wish that a bargain loosens, Accept does nothing but bring the page up to date. So does Undo if its bargain has changed or is no longer the latest, and Lock if its wish has changed.
 - A saved moving date stays on its day, even once that has passed. While it's before today, a line under the headline says so at every width, and a phone's summary marks it "has passed". Each home comes free every 91 days, so the listings never run out.
 - A date in an earlier year than today's shows its year, as in "Mar 31, 2027". No other date does.

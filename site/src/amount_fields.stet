@@ -13,6 +13,11 @@ const tap_distance = 8.0
 // resting finger may yet scroll, so that amount only counts if it's then lifted.
 type Finger = absent | resting(x: F64, y: F64, amount: Int) | dragging | scrolling
 
+// A field reports what was typed once it loses the focus, which a mouse takes and a finger doesn't.
+fn finish_typing(slider: HTMLInputElement) {
+  slider.focus(focus_visible: false, prevent_scroll: true)
+}
+
 pub view AmountSlider(
   wish: Wish,
   name: Str,
@@ -23,6 +28,14 @@ pub view AmountSlider(
   ...input,
 ) {
   var finger = Finger.absent
+
+  action tap(slider: HTMLInputElement, tapped: Int) {
+    queue if running
+
+    finish_typing(slider)
+    await next_draw()  // The field's handler only runs once this one waits.
+    await on.set(tapped)
+  }
 
   // A finger's pointer events end as a scroll begins, but it can still move the thumb after that.
   fn follow_fingers(slider: HTMLInputElement) {
@@ -41,12 +54,13 @@ pub view AmountSlider(
       (across, down) = ((touch.client_x - x).abs(), (touch.client_y - y).abs())
       if across.hypot(down) < tap_distance { return }
       @finger = if across > down { :dragging } else { :scrolling }
+      if @finger is :dragging { finish_typing(slider) }
     })
 
     // The browser may begin to scroll sooner, as it does on a page that's zoomed in.
     slider.on_pointercancel(_ => if @finger is not :absent { @finger = :scrolling })
     slider.on_touchend(_ => {
-      if @finger is :resting(_, _, tapped) { on.set(tapped) }
+      if @finger is :resting(_, _, tapped) { tap(slider, tapped) }
       @finger = :absent
     })
 

@@ -168,6 +168,16 @@ test "a typed rent stops at the limit that it had before a finger moved that" {
   expect summary(tab)[0] == "$1,600 limit $2,700"
 }
 
+test "a typed limit stops at the rent that it had before a tap moved that" {
+  set_time_limit(2m)
+  tab = open_touch_screen()
+  open_drawer(tab)
+  add_limit(tab, :rent, 2000)
+  tab.type("Rent limit in $/mo", "800")
+  touch_at(tab, "Rent", [930])
+  expect (tab.value("Rent"), tab.value("Rent limit")) == ("930", "1500")
+}
+
 test "a swipe leaves a typed rent waiting, since it may be half typed" {
   set_time_limit(2m)
   tab = type_rent("1800")
