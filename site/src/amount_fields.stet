@@ -1,6 +1,7 @@
 // The controls that a wish and its limit both have.
 import browser
 import ./dollars { Dollars }
+import ./double_press { is_stray }
 import ./scale { Scale }
 import ./state
 import ./terms { Wish }
@@ -59,8 +60,8 @@ pub view AmountSlider(
 
     // The browser may begin to scroll sooner, as it does on a page that's zoomed in.
     slider.on_pointercancel(_ => if @finger is not :absent { @finger = :scrolling })
-    slider.on_touchend(_ => {
-      if @finger is :resting(_, _, tapped) { tap(slider, tapped) }
+    slider.on_touchend(event => {
+      if @finger is :resting(_, _, tapped) and not is_stray(event) { tap(slider, tapped) }
       @finger = :absent
     })
 

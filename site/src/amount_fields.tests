@@ -3,7 +3,7 @@ import test_tabs { BrowserTab, css, open_tab }
 import ./reading { add_limit, deals, enter, locks, test_day, verdict }
 import ./scale { Scale }
 import ./terms { Wish }
-import ./touching { open_drawer, open_touch_screen, place_of, summary, swipe, tap, touch_at }
+import ./touching { make_room, open_drawer, open_touch_screen, place_of, summary, swipe, tap, touch_at }
 
 with test_tabs
 
@@ -83,12 +83,6 @@ fn open_every_slider(width: Int) -> BrowserTab {
   tab.resize(width, 800)
   if tab.is_visible("Change or lock wishes") { open_drawer(tab) }
   tab
-}
-
-// Scrolls a control toward the middle of the window, so that a finger has room to swipe from it.
-fn make_room(tab: BrowserTab, control: Str) {
-  tab.hover(control)
-  tab.scroll_by(control, 0.0, tab.bounding_box(control).y - 400.0)
 }
 
 // What's saved, what's said and where each thumb is.

@@ -3,6 +3,7 @@ import widgets/dialog
 import ./bargain_list { BargainList }
 import ./city_map { CityMap }
 import ./deal_list { DealList }
+import ./double_press { drop_stray_presses }
 import ./example_picker { ExamplePicker }
 import ./listings { home_count }
 import ./lock_advice { LockAdvice }
@@ -65,7 +66,7 @@ claim before state.start_as(_) {
 claim never uses Storage.set except [state.change, state.start_as]
 
 view Page() {
-  <div class="page">
+  <div class="page" on.mount={drop_stray_presses()}>
     <header>
       <span class="logo"><Icon name={icons.house_heart}/>"Nearly Home"</span>
       <span class="muted">"{home_count} made-up apartments in Port Alder"</span>

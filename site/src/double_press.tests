@@ -2,7 +2,7 @@ import random
 import test_tabs { BrowserTab, css, open_blank_tab, wait }
 import ./limits { Limits }
 import ./reading { deals, limits_shown, locks, test_day, verdict }
-import ./touching { open_drawer, open_touch_screen, swipe, tap }
+import ./touching { make_room, open_drawer, open_touch_screen, swipe, tap }
 
 with test_tabs
 
@@ -93,7 +93,7 @@ test "a double tap or click on any part of a button that moves things does just 
     if device == :laptop and button is "Change or lock wishes" | "See 6 homes" { continue }
     (across, down) = (0.2 + 0.6 * rng.float(), 0.1 + 0.8 * rng.float())
     for tab in [once, twice] {
-      tab.hover(button)
+      make_room(tab, button)
 
       // At the end of their scroll, the wishes above a limit that goes slide down into its place.
       if button is "Remove limit on moving date" | "Remove limit on commute" {

@@ -38,6 +38,12 @@ pub fn touch_at(tab: BrowserTab, slider: Str, amounts: [Int]) {
   tab.finger_up()
 }
 
+// Scrolls a control toward the middle of the window, so that a finger has room around it.
+pub fn make_room(tab: BrowserTab, control: Str) {
+  tab.hover(control)
+  tab.scroll_by(control, 0.0, tab.bounding_box(control).y - 400.0)
+}
+
 // Swipes from some share of the way along the target, and says whether that scrolled it.
 pub fn swipe(tab: BrowserTab, target: Str, share: F64, right: F64 = 0.0, up: F64 = 120.0) -> Bool {
   size = tab.bounding_box(target)
