@@ -1,6 +1,6 @@
 import test_tabs { BrowserTab, css, open_tab, wait }
 import ./listings { listings }
-import ./reading { test_day }
+import ./reading { prospect, test_day }
 
 with test_tabs
 
@@ -56,6 +56,27 @@ test "a click on a dot shows that listing, at any zoom, and a click on the sea p
   tab.click("Zoom in")
   wait(1s)
   expect pick(tab, 264.0, 384.0) == ["310 Baker Ave"]
+}
+
+test "a click on a pin picks its home, though a neighbor's dot is nearer" {
+  set_time_limit(2m)
+  tab = open_tab("/")
+  tab.resize(1400, 900)
+  tab.click("Accept: Commute 19 minutes longer")
+  for x in [89.0, 103.0] {
+    expect pick(tab, x, 468.0) == ["456 Mercer Row"] and prospect(tab) == "This home matches."
+  }
+
+  expect pick(tab, 84.0, 468.0) == ["186 Canal Road"]
+}
+
+test "so does a click on a previewed pin, even if the click takes the focus and ends the preview" {
+  set_time_limit(2m)
+  tab = open_tab("/")
+  tab.resize(1400, 900)
+  preview = "Preview: Commute 19 minutes longer"
+  if each(true, false) { tab.click(preview) } else { tab.focus(preview) }
+  expect pick(tab, 89.0, 468.0) == ["456 Mercer Row"]
 }
 
 test "the keyboard can show where a match is" {
