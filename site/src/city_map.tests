@@ -1,3 +1,4 @@
+import random
 import test_tabs { BrowserTab, css, open_tab, wait }
 import ./listings { listings }
 import ./reading { prospect, test_day }
@@ -77,6 +78,66 @@ test "so does a click on a previewed pin, even if the click takes the focus and 
   preview = "Preview: Commute 19 minutes longer"
   if each(true, false) { tab.click(preview) } else { tab.focus(preview) }
   expect pick(tab, 89.0, 468.0) == ["456 Mercer Row"]
+}
+
+data Disc { x: F64, y: F64, radius: F64 }
+
+// The pins as they're drawn, with the half of their outline that's outside their radius.
+fn drawn_pins(tab: BrowserTab) -> List<Disc> {
+  List.filled_by(tab.count(css(".pin")), at => {
+    pin = css(":nth-child({at + 1} of .pin)")
+    number =
+      ["cx", "cy", "r"].map(name => tab.attribute(pin, name)?.to_float() else panic("{name}"))
+    Disc { x: number[0], y: number[1], radius: number[2] + 1.25 }
+  })
+}
+
+// The address that a press there should pick, going only by what's drawn.
+fn address_at(pins: [Disc], x: F64, y: F64) -> List<Text> {
+  var best: (Bool, F64, List<Text>) = (true, 20.0, [])
+  for home in listings(:city_hall, test_day) {
+    (home_x, home_y) = (F64(home.place.x), F64(home.place.y))
+    away = (home_x - x).hypot(home_y - y)
+    is_off_pin = not pins.any(pin => (pin.x, pin.y) == (home_x, home_y) and away <= pin.radius)
+    if (is_off_pin, away) < (best.0, best.1) { best = (is_off_pin, away, [home.address]) }
+  }
+
+  best.2
+}
+
+test "a press on or near any pin picks the home that's drawn there, at any zoom" {
+  set_time_limit(4m)
+  (width, zooms, rent, by_finger) = each(
+    (1400, 0, 2300, false),
+    (1400, 2, 3700, false),
+    (320, 0, 3700, false),
+    (390, 1, 2300, true),
+  )
+  tab = open_tab("/")
+  tab.click("20 homes")
+  tab.type("Rent", "{rent}")
+  if rent == 2300 { tab.click(css(".bargain:last-child .peek")) } else { tab.type("Commute", "40") }
+  tab.resize(width, 900)
+  for _ in 0..zooms { tab.click("Zoom in") }
+  wait(1s)
+
+  pins = drawn_pins(tab)
+  expect Set.of(pins.map(pin => pin.radius.to_fixed(2))).size == if rent == 2300 { 2 } else { 1 }
+  reach = 300.0 / F64(2.pow(zooms)) - 15.0
+  in_view = pins.filter(pin => max((pin.x - 300.0).abs(), (pin.y - 300.0).abs()) < reach)
+  var rng = random.new(u64(width + zooms))
+  for _ in 0..30 {
+    pin = in_view[rng.below(in_view.size)]
+    (x, y) = (pin.x + 26.0 * rng.float() - 13.0, pin.y + 26.0 * rng.float() - 13.0)
+    if by_finger {
+      tab.finger_down(css("#map"), x, y)
+      tab.finger_up()
+      wait(1s)
+    }
+
+    picked = if by_finger { tab.texts(css("#picked h3")) } else { pick(tab, x, y) }
+    expect picked == address_at(pins, x, y)
+  }
 }
 
 test "the keyboard can show where a match is" {
