@@ -9,6 +9,9 @@ section > p { font-size: 0.85rem; text-align: center; text-wrap: balance }
 .frame { background: var(--card); border: 1px solid var(--border); border-radius: 16px; overflow: hidden }
 svg { display: block; width: 100%; background: var(--land); cursor: pointer }
 
+/* A press on a pin that then goes, as a preview's does, would otherwise end with no click. */
+svg * { pointer-events: none }
+
 .streets { stroke: light-dark(#faf6ee, #2d2a25); stroke-width: 3 }
 .park { fill: light-dark(#cddfb8, #263522) }
 .river { fill: none; stroke: var(--water); stroke-width: 18; stroke-linecap: square }
@@ -31,7 +34,8 @@ text {
 
 circle.ring { fill: currentColor; fill-opacity: 0.07; stroke: currentColor; stroke-width: 2 }
 circle.stretched { fill: none; stroke-width: 3; stroke-dasharray: 8 7 }
-.pin, path.work { fill: currentColor; stroke: var(--card); stroke-width: 2.5 }
+.pin, path.work { fill: currentColor; stroke: var(--card) }
+path.work { stroke-width: 2.5 }
 .halo { fill: none; stroke: currentColor; stroke-width: 3 }
 
 @media (prefers-reduced-motion: no-preference) {

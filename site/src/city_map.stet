@@ -1,6 +1,6 @@
 import extra/zoomable { Zoomable }
-import ./city { District, coast_x, commute_radius, distance, map_size, parks, river_y }
-import ./home { Home, Point }
+import ./city { District, coast_x, commute_radius, map_size, parks, river_y }
+import ./home { Home }
 import ./home_finder { HomeFinder }
 import ./picked_home { PickedHome }
 import ./preview
@@ -9,12 +9,32 @@ import ./state
 // How far from a home's dot a click may be, and still pick it.
 const picking_distance = 20.0
 
+// A few matches should stand out, but many mustn't cover each other.
+live match_radius = if state.matches.size > 40 { 6.0 } else { 9.0 }
+const offered_radius = 10.0
+const pin_outline = 2.5
+
+// The nearest home whose pin is under the pointer, or else the nearest dot.
+fn home_under(event: PointerEvent) -> Int? {
+  pinned = within(state.matches, event, @match_radius + pin_outline / 2.0)
+    + within(preview.bargain?.added else [], event, offered_radius + pin_outline / 2.0)
+  near = if pinned.is_empty() { within(state.homes, event, picking_distance) } else { pinned }
+  near.min_by(home => distance_to(home, event))?.id
+}
+
+fn within(homes: [Home], event: PointerEvent, reach: F64) -> List<Home> {
+  homes.filter(home => distance_to(home, event) <= reach)
+}
+
+fn distance_to(home: Home, event: PointerEvent) -> F64 {
+  (x, y) = (event.x / event.width * F64(map_size), event.y / event.height * F64(map_size))
+  (F64(home.place.x) - x).hypot(F64(home.place.y) - y)
+}
+
 pub view CityMap() {
-  fn pick_nearest(event: PointerEvent) {
-    place = Point { x: to_map(event.x / event.width), y: to_map(event.y / event.height) }
-    near = state.homes.filter(home => distance(home.place, place) <= picking_distance)
-    preview.pick(near.min_by(home => distance(home.place, place))?.id)
-  }
+  // The home is chosen as the press begins. By the time of the click, the press may have moved the
+  // focus and ended a preview, and a click's position is rounded to whole pixels.
+  var pressed_id: Int? = none
 
   <section aria-label="Map">
     <div class="frame">
@@ -23,7 +43,8 @@ pub view CityMap() {
           id="map"
           viewBox="0 0 {map_size} {map_size}"
           role="presentation"
-          on.click={pick_nearest(event)}
+          on.pointerdown={@pressed_id = home_under(event)}
+          on.click={preview.pick(@pressed_id)}
         >
           <Geography/>
           <path class="others" d={dots_path(state.homes)}/>
@@ -53,8 +74,6 @@ pub view CityMap() {
     }
   </section>
 }
-
-fn to_map(fraction: F64) -> Int { (fraction * F64(map_size)).to_int_clamped(0, map_size) }
 
 // Hundreds of dots are cheaper as one path, in which each is a line of no length with round ends.
 fn dots_path(homes: [Home]) -> Text {
@@ -86,17 +105,16 @@ view Commutes() {
 }
 
 view Pins() {
-  // A few matches should stand out, but many mustn't cover each other.
-  radius = if state.matches.size > 40 { 6 } else { 9 }
-
-  for home in state.matches {
-    <circle class="pin match" cx={home.place.x} cy={home.place.y} r={radius}/>
-  }
-  if preview.bargain is some(offer) {
-    for home in offer.added {
-      <circle class="pin offered" cx={home.place.x} cy={home.place.y} r="10"/>
+  <g stroke-width={pin_outline}>
+    for home in state.matches {
+      <circle class="pin match" cx={home.place.x} cy={home.place.y} r={@match_radius}/>
     }
-  }
+    if preview.bargain is some(offer) {
+      for home in offer.added {
+        <circle class="pin offered" cx={home.place.x} cy={home.place.y} r={offered_radius}/>
+      }
+    }
+  </g>
   if (preview.home_id else preview.picked?.id) is some(id) {
     <circle class="halo" cx={state.homes[id].place.x} cy={state.homes[id].place.y} r="16"/>
   }

@@ -107,22 +107,28 @@ fn address_at(pins: [Disc], x: F64, y: F64) -> List<Text> {
 
 test "a press on or near any pin picks the home that's drawn there, at any zoom" {
   set_time_limit(4m)
-  (width, zooms, rent, by_finger) = each(
-    (1400, 0, 2300, false),
-    (1400, 2, 3700, false),
-    (320, 0, 3700, false),
-    (390, 1, 2300, true),
+  (width, zooms, is_crowded, by_finger) = each(
+    (1400, 0, false, false),
+    (1400, 2, true, false),
+    (320, 0, true, false),
+    (390, 1, false, true),
   )
   tab = open_tab("/")
   tab.click("20 homes")
-  tab.type("Rent", "{rent}")
-  if rent == 2300 { tab.click(css(".bargain:last-child .peek")) } else { tab.type("Commute", "40") }
+  tab.type("Rent", "2300")
+  if is_crowded {
+    for (wish, amount) in [("Bedrooms", "0"), ("Floor area", "300")] { tab.type(wish, amount) }
+  } else {
+    tab.click(css(".bargain:last-child .peek"))
+  }
+
   tab.resize(width, 900)
   for _ in 0..zooms { tab.click("Zoom in") }
   wait(1s)
 
   pins = drawn_pins(tab)
-  expect Set.of(pins.map(pin => pin.radius.to_fixed(2))).size == if rent == 2300 { 2 } else { 1 }
+  expect Set.of(pins.map(pin => pin.radius.to_fixed(2))).into_list().join(" ")
+    == if is_crowded { "7.25" } else { "10.25 11.25" }
   reach = 300.0 / F64(2.pow(zooms)) - 15.0
   in_view = pins.filter(pin => max((pin.x - 300.0).abs(), (pin.y - 300.0).abs()) < reach)
   var rng = random.new(u64(width + zooms))
