@@ -146,6 +146,26 @@ test "a press on or near any pin picks the home that's drawn there, at any zoom"
   }
 }
 
+test "a home in the map's bottom corner can be picked, and the zoom buttons still work" {
+  set_time_limit(2m)
+  (width, height) = each((1400, 900), (320, 568))
+  tab = open_tab("/")
+  tab.resize(width, height)
+  whole = tab.bounding_box(css("#map")).width
+  expect pick(tab, 444.0, 564.0) == ["376 Heron Ave"]
+  expect tab.bounding_box(css("#map")).width == whole
+  expect prospect(tab)
+    == "+20 homes Pay $260 more, commute 15 minutes longer and move 31 days later "
+      + "Bargain for this home"
+  for (button, scale) in [
+    ("Zoom in", 2.0), ("Zoom in", 4.0), ("Zoom out", 2.0), ("Show all", 1.0),
+  ] {
+    tab.click(button)
+    wait(1s)
+    expect (tab.bounding_box(css("#map")).width - whole * scale).abs() < 0.5
+  }
+}
+
 test "the keyboard can show where a match is" {
   tab = open_tab("/")
   tab.press_in("Accept: Pay $30 more and commute 5 minutes longer", "enter")
