@@ -1,7 +1,8 @@
 import random
-import test_tabs { BrowserTab, css, open_tab, wait }
+import test_tabs { BoundingBox, BrowserTab, css, open_tab, wait }
 import ./listings { listings }
 import ./reading { prospect, test_day }
+import ./touching { open_touch_screen }
 
 with test_tabs
 
@@ -163,6 +164,33 @@ test "a home in the map's bottom corner can be picked, and the zoom buttons stil
     tab.click(button)
     wait(1s)
     expect (tab.bounding_box(css("#map")).width - whole * scale).abs() < 0.5
+  }
+}
+
+test "no control or legend covers any home's dot, in any window from 320 pixels wide" {
+  set_time_limit(4m)
+  tab = if each(true, false) { open_touch_screen() } else { open_tab("/") }
+  homes = listings(:city_hall, test_day)
+
+  // These take in both sides of each width at which the layout changes.
+  for width in [320, 360, 390, 520, 735, 736, 768, 1024, 1151, 1152, 1200, 1400, 1920, 2560] {
+    for height in [568, 900] {
+      tab.resize(width, height)
+      map = tab.bounding_box(css("#map"))
+      unit = map.width / 600.0
+      for box in tab.bounding_boxes(css("button, input, select, .legend li")) {
+        covered = homes.filter(home => box.overlaps(BoundingBox {
+          x: map.x + F64(home.place.x - 3) * unit,
+          y: map.y + F64(home.place.y - 3) * unit,
+          width: 6.0 * unit,
+          height: 6.0 * unit,
+        }))
+
+        expect covered.map(home => home.address) == []
+      }
+
+      expect not tab.overflows_horizontally(css("html, .right"))
+    }
   }
 }
 
