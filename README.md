@@ -110,6 +110,7 @@ These are **only tested**.
 - **Scrolling changes nothing,** wherever the swipe starts. A finger on a slider sets nothing until it lifts, which is a tap, or has moved some 8 to 15 pixels. If it has by then gone further sideways than up or down, it's a drag. Otherwise it's a scroll. Either way it stays one until it lifts. A touch that stops a gliding page is part of that scroll.
 - **The second half of a double tap or click on a button can only press that same button.** A tap is a second half if it lands within half a second and 30 pixels of a press on a button. So is a click, if the system also counts it as a double click. A swipe or a finger's drag from there works as usual.
 - **A click or tap on a pin picks that pin's home,** at any zoom, whether it's a match or in a preview. A pin includes its outline, and where pins overlap, the nearest middle wins. Off the pins, the nearest dot is picked, if there's one close by.
+- The zoom buttons are below the map, so they never cover a home.
 
 ## The code
 

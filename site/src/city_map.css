@@ -7,6 +7,13 @@ section {
 section > p { font-size: 0.85rem; text-align: center; text-wrap: balance }
 
 .frame { background: var(--card); border: 1px solid var(--border); border-radius: 16px; overflow: hidden }
+
+/* Homes reach every corner of the map, so its buttons go below it, beside the legend. */
+.frame { display: flex; flex-wrap: wrap; justify-content: center; align-items: center }
+.frame :global(.zoomable) { display: contents }
+.frame :global(.zoomable-frame) { width: 100%; height: auto }
+.frame :global(.zoomable-buttons) { position: static; order: 1; margin: 0.4rem }
+
 svg { display: block; width: 100%; background: var(--land); cursor: pointer }
 
 /* A press on a pin that then goes, as a preview's does, would otherwise end with no click. */
@@ -43,7 +50,7 @@ path.work { stroke-width: 2.5 }
 }
 @keyframes appear { from { scale: 0.3 } }
 
-.legend { display: flex; flex-wrap: wrap; justify-content: center; gap: 0.1rem 0.8rem; padding: 0.55rem; font-size: 0.78rem }
+.legend { flex: 1; display: grid; grid-template-columns: auto auto; justify-content: center; gap: 0 0.5rem; padding: 0.3rem 0 0.3rem 0.3rem; font-size: 0.78rem; white-space: nowrap }
 .legend li { display: flex; align-items: center; gap: 0.35rem }
 .key { width: 0.7rem; height: 0.7rem; border-radius: 50%; background: currentColor }
 .key.work { border-radius: 0; rotate: 45deg; scale: 0.8 }
