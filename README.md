@@ -46,7 +46,7 @@ Undo, and changes by hand:
 
 This is **where the proofs stop**.
 
-- **They don't cover the way from your hand to a rule, or from a rule to the screen.** They say which controls may make a change, but not that a control acts only when you mean it to, or passes on the right wish, amount or bargain. Nor do they say what's drawn, even during a drag. REVIEWS.md has cases where this goes wrong by touch.
+- **They don't cover the way from your hand to a rule, or from a rule to the screen.** They say which controls may make a change, but not that a control acts only when you mean it to, or passes on the right wish, amount or bargain. Nor do they say what's drawn, even during a drag.
 - An amount is brought within its slider's range before the rules see it, so a typed rent of $550 becomes $600. That's only tested.
 - A promised count is proved for one workplace on one day. It's only tested that Accept notices if either has changed, and that Stretch, Undo and Lock act on what was shown. Unlock doesn't count again, so it still unlocks if another tab has just changed what that brings.
 - "Start as" is proved to wait for a yes, unless the page finds that you've changed nothing. That it finds this correctly is only tested.
@@ -61,6 +61,7 @@ These are **only tested**.
 - The page passes the right values to the proved rules, and shows their answers. Its wishes, locks, limits, count, bargains, accepted bargains, advice and a picked home's bargain are compared with a plain model after each step of some long sessions. The previews, sentences, cards, orders, histograms and map have examples.
 - That the bargain under a card is for the home that you picked, that the home stays picked, and the words of the line that says why it has none.
 - That one drag is one change, that the page says why a wish or a limit stopped, and where limits are shown.
+- Everything under "Fingers, clicks and the map", and that a typed amount counts before a later tap or drag. The fingers are Chromium's emulated ones, and no real phone has been tried. A touch that stops a gliding page was only tried by hand.
 - That the page says when the moving date has passed, and only then. So are the years on dates, the line about a save that couldn't be read, and the reading of a typed rent.
 - The listings, saving, two tabs at once, a tab that hasn't yet heard of another's change, a tab that's open overnight, the keyboard's ways to use the map, and the layout on a phone.
 
@@ -112,6 +113,11 @@ These are **only tested**.
 - **A click or tap on a pin picks that pin's home,** at any zoom, whether it's a match or in a preview. A pin includes its outline, and where pins overlap, the nearest middle wins. Off the pins, the nearest dot is picked, if there's one close by.
 - The zoom buttons are below the map, so they never cover a home.
 
+## Known gaps
+
+- An address that isn't found gets no message, and the home that was picked before stays picked.
+- The system's high-contrast colors hide some marks: a limit's mark, three of the four keys in the map's legend, and which tiles are solid.
+
 ## The code
 
 It's in site/src, with each file's tests and styles beside it.
@@ -123,13 +129,15 @@ It's in site/src, with each file's tests and styles beside it.
 | proofs/ | The lemmas for gentlest and offers |
 | city, listings, renter, scale, wording, dollars | The made-up data, the sliders' ranges, the words and a typed rent |
 | state, preview | What the page knows |
+| double_press | The guard against the second half of a double tap or click |
 | app and the rest | The views, and the claims about what their controls may do |
 
-Of Stet's own parts, it uses the look, icons, dialog, combobox, extra/zoomable and extra/data_table's pagination. It leaves these:
+Of Stet's own parts, it uses the look, icons, dialog, combobox, extra/zoomable (with its buttons restyled to sit below the map) and extra/data_table's pagination. It leaves these:
 
 - extra/data_table's table, since homes are picture cards, which a preview and the map share.
 - toasts, since Undo should stay for as long as its bargain does.
 - tooltips, since a dot on the map opens a whole card, and a finger can't hover.
 - tabs, since the bargains, the matches and the map are meant to be seen together.
+- extra/gestures for a finger on a slider, since it needs the browser's scrolling turned off.
 - shortcuts, since there are few commands.
 - range_slider for a wish and its limit, since a limit is optional and shows as a mark, and that part doesn't report when one thumb stops the other.

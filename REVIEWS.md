@@ -1,5 +1,7 @@
 # Reviews
 
+The five bugs in the two reviews of January 8, 2027 have since been fixed.
+
 ## January 8, 2027, at 0685997
 
 I tried the built site in Chromium, by mouse, keyboard and emulated touch, in windows from 320 to 1400 pixels wide. No real phone was tried.
