@@ -1,9 +1,11 @@
 import random { Rng }
-import test_tabs { BrowserTab, css, open_tab }
+import test_tabs { BrowserTab, css, open_tab, wait }
 import ./reading { add_limit, deals, enter, locks, test_day, verdict }
 import ./scale { Scale }
 import ./terms { Wish }
-import ./touching { make_room, open_drawer, open_touch_screen, place_of, summary, swipe, tap, touch_at }
+import ./touching {
+  make_room, open_drawer, open_touch_screen, place_of, summary, swipe, tap, touch_at,
+}
 
 with test_tabs
 
@@ -168,6 +170,7 @@ test "a typed limit stops at the rent that it had before a tap moved that" {
   open_drawer(tab)
   add_limit(tab, :rent, 2000)
   tab.type("Rent limit in $/mo", "800")
+  wait(1s)  // The tap is near enough to "Add limit" to be the second half of that press.
   touch_at(tab, "Rent", [930])
   expect (tab.value("Rent"), tab.value("Rent limit")) == ("930", "1500")
 }
