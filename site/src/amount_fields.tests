@@ -1,6 +1,6 @@
 import random { Rng }
 import test_tabs { BrowserTab, css, open_tab, wait }
-import ./reading { add_limit, deals, enter, locks, test_day, verdict }
+import ./reading { add_limit, deals, enter, locks, test_day, verdict, why }
 import ./scale { Scale }
 import ./terms { Wish }
 import ./touching {
@@ -36,16 +36,115 @@ test "a swipe up from a limit's slider scrolls the drawer, and keeps the limit" 
   expect tab.value("Rent limit") == "1600" and tab.value("Rent limit in $/mo") == "1600"
 }
 
-test "a tap on a slider sets it, and so does a sideways drag" {
-  set_time_limit(2m)
-  tab = open_touch_screen()
+// The drawer, once "Pay $600 more" has made the rent $2,100.
+fn open_drawer_with_deal(width: Int = 390, height: Int = 800) -> BrowserTab {
+  tab = open_touch_screen(width: width, height: height)
   tap(tab, "Accept: Pay $600 more")
   open_drawer(tab)
+  tab
+}
+
+fn expect_rent(tab: BrowserTab, rent: Str, count: Int, agreed: [Text]) {
+  expect tab.value("Rent") == rent and tab.value("Rent in $/mo") == rent
+  expect verdict(tab) == "{count} homes match." and deals(tab) == agreed
+}
+
+test "a tap on a slider sets it, and so does a sideways drag" {
+  set_time_limit(2m)
+  tab = open_drawer_with_deal()
   touch_at(tab, "Rent", [1800])
   expect tab.value("Rent") == "1800" and tab.value("Rent in $/mo") == "1800"
   expect tab.is_visible("See 1 home") and deals(tab) == ["Agreed: Pay $300 more"]
   touch_at(tab, "Rent", [1800, 1200, 2100])
   expect tab.is_visible("See 5 homes") and deals(tab) == ["Agreed: Pay $600 more"]
+}
+
+test "a tap stops at a limit or a wish, and no finger moves a locked wish" {
+  set_time_limit(2m)
+  tab = open_drawer_with_deal()
+  add_limit(tab, :rent, 2300)
+  wait(1s)
+  touch_at(tab, "Rent", [3000])
+  expect_rent(tab, "2300", 7, ["Agreed: Pay $800 more"])
+  expect why(tab) == "Stopped at your limit."
+  wait(1s)
+  touch_at(tab, "Rent limit", [900])
+  expect tab.value("Rent limit") == "2300"
+  expect why(tab) == "A limit can’t be stricter than its wish."
+
+  wait(1s)
+  tap(tab, "Lock rent")
+
+  // These name the track, since a step can't name a locked slider.
+  track = css(".wish-rent .track")
+  for is_drag in [false, true] {
+    (x, y) = place_of(tab, "Rent", 1200)
+    tab.finger_down(track, x, y)
+    if is_drag { tab.finger_move(track, place_of(tab, "Rent", 2000).0, y) }
+    tab.finger_up()
+    wait(1s)
+    expect_rent(tab, "2300", 7, ["Agreed: Pay $800 more"])
+  }
+}
+
+test "a finger that rests on a slider sets nothing until it lifts" {
+  set_time_limit(2m)
+  tab = open_touch_screen()
+  open_drawer(tab)
+  (x, y) = place_of(tab, "Rent", 2000)
+  tab.finger_down("Rent", x, y)
+  wait(2s)
+  expect tab.value("Rent in $/mo") == "1500" and verdict(tab) == "Nothing matches. Yet."
+  tab.finger_up()
+  expect_rent(tab, "2000", 3, [])
+}
+
+test "a drag stays a drag once it turns upward" {
+  set_time_limit(2m)
+  tab = open_drawer_with_deal()
+  top = tab.bounding_box("Rent").y
+  ((from, y), (to, _)) = (place_of(tab, "Rent", 2100), place_of(tab, "Rent", 2500))
+  tab.finger_down("Rent", from, y)
+  tab.finger_move("Rent", to, y)
+  tab.finger_move("Rent", to, y - 70.0)
+  tab.finger_up()
+  wait(1s)
+  expect tab.bounding_box("Rent").y == top
+  expect_rent(tab, "2500", 9, ["Agreed: Pay $1,000 more"])
+}
+
+test "a scroll stays a scroll once it turns sideways" {
+  set_time_limit(2m)
+  tab = open_drawer_with_deal()
+  top = tab.bounding_box("Rent").y
+  ((from, y), (to, _)) = (place_of(tab, "Rent", 2100), place_of(tab, "Rent", 1200))
+  tab.finger_down("Rent", from, y)
+  tab.finger_move("Rent", from, y - 50.0)
+  scrolled = top - tab.bounding_box("Rent").y
+  tab.finger_move("Rent", to, y - 50.0 + scrolled)
+  tab.finger_up()
+  wait(1s)
+  expect tab.bounding_box("Rent").y < top
+  expect_rent(tab, "2100", 5, ["Agreed: Pay $600 more"])
+}
+
+test "two fingers can drag two sliders at once, and each drag is one change" {
+  set_time_limit(2m)
+  tab = open_drawer_with_deal(width: 768, height: 1024)
+  (x, y) = place_of(tab, "Rent", 2100)
+  tab.finger_down("Rent", x, y)
+  tab.finger_move("Rent", place_of(tab, "Rent", 1200).0, y)
+  tab.finger_down("Commute", place_of(tab, "Commute", 25).0, y, finger: 2)
+  tab.finger_move("Commute", place_of(tab, "Commute", 44).0, y, finger: 2)
+  tab.finger_up(finger: 2)
+  tab.finger_move("Rent", place_of(tab, "Rent", 2000).0, y)
+  tab.finger_up()
+  for _ in 0..2 {
+    expect_rent(tab, "2000", 27, ["Agreed: Pay $500 more"])
+    expect tab.value("Commute") == "44"
+    tab.reload()
+    open_drawer(tab)
+  }
 }
 
 test "after a swipe, a tap or a touch that's interrupted, a slider follows keys and other tabs" {
@@ -145,6 +244,15 @@ test "a finger's drag comes after an amount that was typed before it" {
   expect tab.value("Rent in $/mo") == "2760"
   tap(tab, "See 12 homes")
   expect verdict(tab) == "12 homes match."
+}
+
+test "a typed rent can drop a bargain before a tap counts, and nonsense can't" {
+  set_time_limit(2m)
+  tab = open_drawer_with_deal()
+  typed = each("1200", "lots")
+  tab.type("Rent in $/mo", typed)
+  touch_at(tab, "Rent", [2000])
+  expect_rent(tab, "2000", 3, if typed == "lots" { ["Agreed: Pay $500 more"] } else { [] })
 }
 
 test "Lock holds the rent that was dragged to, and not the one that was typed before" {

@@ -60,6 +60,25 @@ test "a click on a dot shows that listing, at any zoom, and a click on the sea p
   expect pick(tab, 264.0, 384.0) == ["310 Baker Ave"]
 }
 
+test "dragging the map keeps the picked home and its bargain" {
+  set_time_limit(2m)
+  tab = open_tab("/")
+  tab.resize(1400, 900)
+  bargain = "+3 homes Pay $380 more Bargain for this home"
+  expect pick(tab, 264.0, 384.0) == ["310 Baker Ave"] and prospect(tab) == bargain
+  tab.click("Zoom in")
+  wait(1s)
+  before = tab.bounding_box(css("#map"))
+  tab.point_at(css("#map"), 300.0, 300.0)
+  tab.pointer_down()
+  tab.point_at(css("#map"), 360.0, 360.0)
+  tab.pointer_up()
+  wait(1s)
+  after = tab.bounding_box(css("#map"))
+  expect after.x > before.x and after.y > before.y
+  expect tab.texts(css("#picked h3")) == ["310 Baker Ave"] and prospect(tab) == bargain
+}
+
 test "a click on a pin picks its home, though a neighbor's dot is nearer" {
   set_time_limit(2m)
   tab = open_tab("/")

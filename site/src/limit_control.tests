@@ -1,13 +1,11 @@
 import test_tabs { BrowserTab, css, open_blank_tab, open_tab }
 import ./limits { Limits }
-import ./reading { add_limit, bargains, deals, enter, gain, limits_shown, test_day, verdict }
+import ./reading { add_limit, bargains, deals, enter, gain, limits_shown, test_day, verdict, why }
 
 with test_tabs
 
 const at_limit = "Stopped at your limit."
 const at_wish = "A limit can’t be stricter than its wish."
-
-fn why(tab: BrowserTab) -> Text { tab.texts(css(".stopped")).join("") }
 
 test "limits hold the bargains, and outlast Accept, a reload and Undo" {
   set_time_limit(2m)
@@ -75,6 +73,20 @@ test "a typed limit is kept on its wish's scale, and nonsense is turned down" {
     enter(tab, "Rent limit in $/mo", typed)
     expect tab.value("Rent limit in $/mo") == kept and tab.value("Rent limit") == kept
   }
+}
+
+test "an amount past the end of its scale is said to stop, if a limit or a wish is at that end" {
+  tab = open_tab("/")
+  tab.resize(1400, 900)
+  add_limit(tab, :rent, 3700)
+  enter(tab, "Rent in $/mo", "3700")
+  expect verdict(tab) == "15 homes match." and why(tab) == ""
+  enter(tab, "Rent in $/mo", "5000")
+  expect tab.value("Rent in $/mo") == "3700" and why(tab) == at_limit
+  enter(tab, "Rent in $/mo", "550")
+  expect tab.value("Rent in $/mo") == "600" and why(tab) == ""
+  enter(tab, "Rent limit in $/mo", "550")
+  expect tab.value("Rent limit in $/mo") == "600" and why(tab) == at_wish
 }
 
 test "the keyboard can add, change and remove a limit" {

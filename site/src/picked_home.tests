@@ -129,6 +129,20 @@ test "the pointer and the focus preview a home's bargain, for as long as it's on
   expect previewed(tab) == (0, [])
 }
 
+test "an open preview gives way to a home's bargain while that's pointed at, and then returns" {
+  set_time_limit(2m)
+  tab = open_tab("/")
+  tab.resize(1400, 900)
+  tab.click("Preview: Commute 19 minutes longer")
+  find_home(tab, "369 Maple St")
+  tab.hover(css("h1"))
+  expect previewed(tab) == (6, ["→ 44 min"])
+  tab.hover(button)
+  expect previewed(tab) == (3, ["→ $1,560", "→ 35 min", "→ Apr 8"])
+  tab.hover(css("h1"))
+  expect previewed(tab) == (6, ["→ 44 min"]) and tab.count(css(".added .home")) == 6
+}
+
 fn because_of(causes: Str) -> Text { "There’s no bargain for this home, because of {causes}." }
 
 test "a home has no bargain while a lock or a limit is in its way, and a line names each" {

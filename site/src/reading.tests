@@ -66,3 +66,6 @@ pub fn find_home(tab: BrowserTab, address: Str) {
 
 // All that's under the picked home's card.
 pub fn prospect(tab: BrowserTab) -> Text { tab.texts(css("#picked .prospect")).join("") }
+
+// The line that says why a wish or a limit stopped.
+pub fn why(tab: BrowserTab) -> Text { tab.texts(css(".stopped")).join("") }
