@@ -3,8 +3,8 @@ import browser
 import ./dollars { Dollars }
 import ./double_press { is_stray }
 import ./scale { Scale }
-import ./state
 import ./terms { Wish }
+import ./today
 import ./wording { amount_text }
 
 // How many pixels a finger has to move before it's a swipe or a drag, and no longer a tap.
@@ -72,7 +72,7 @@ pub view AmountSlider(
     ...
     type="range"
     aria-label={name}
-    aria-valuetext={amount_text(wish, amount, state.today)}
+    aria-valuetext={amount_text(wish, amount, today.day)}
     min={scale.low}
     max={scale.high}
     step={scale.step}
@@ -120,6 +120,6 @@ pub view AmountField(wish: Wish, name: Str, amount: Int, is_locked: Bool, on.set
       <small>{unit}</small>
     </span>
   } else {
-    <span class="amount">{amount_text(wish, amount, state.today)}</span>
+    <span class="amount">{amount_text(wish, amount, today.day)}</span>
   }
 }

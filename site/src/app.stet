@@ -9,6 +9,7 @@ import ./listings { home_count }
 import ./lock_advice { LockAdvice }
 import ./match_list { MatchList }
 import ./renter { Renter }
+import ./save
 import ./search { Search }
 import ./state
 import ./terms { Wish }
@@ -18,16 +19,16 @@ import ./wish_panel { WishPanel }
 import ./limit_control
 
 // These claims cover every control, including any that's added later. None loosens a locked wish.
-claim before state.note_change(earlier, later) {
+claim before save.note_change(earlier, later) {
   every wish in earlier.search.locks { earlier.search.wishes.gap(later.search.wishes, wish) <= 0 }
 }
 
 // None changes a lock, a wish or a deal in passing, as it could by putting in another search.
-claim before state.note_change(earlier, later) {
+claim before save.note_change(earlier, later) {
   later.search.locks == earlier.search.locks or Search.toggle_lock called
 }
 
-claim before state.note_change(earlier, later) {
+claim before save.note_change(earlier, later) {
   (later.search.wishes == earlier.search.wishes and later.search.deals == earlier.search.deals)
     or Search.set called
     or Search.accept called
@@ -35,7 +36,7 @@ claim before state.note_change(earlier, later) {
 }
 
 // A limit only changes if that very limit is set or removed.
-claim before state.note_change(earlier, later) {
+claim before save.note_change(earlier, later) {
   every wish: Wish {
     later.search.limits.at(wish) == earlier.search.limits.at(wish)
       or Search.set_limit(wish: wish) called
@@ -44,7 +45,7 @@ claim before state.note_change(earlier, later) {
 
 // Nor does any control move the workplace in passing, which would change what a locked commute
 // allows, and which homes a bargain yields.
-claim before state.note_change(earlier, later) {
+claim before save.note_change(earlier, later) {
   later.workplace == earlier.workplace or Renter.set_workplace called
 }
 
@@ -63,7 +64,8 @@ claim before state.start_as(_) {
 }
 
 // There's no other way to save a search.
-claim never uses Storage.set except [state.change, state.start_as]
+claim never uses Storage.set except [save.change, save.overwrite]
+claim never uses save.overwrite except [state.start_as]
 
 view Page() {
   <div class="page" on.mount={drop_stray_presses()}>
@@ -74,7 +76,7 @@ view Page() {
     </header>
     <aside class="left"><WishPanel/></aside>
     <main>
-      if state.is_save_lost {
+      if save.is_lost {
         <p id="lost" role="status">"Your saved search couldn’t be read, so this is an example."</p>
       }
       <WishDrawer/>

@@ -4,6 +4,7 @@ import ./facade { Facade }
 import ./home_card { HomeCards, WishIcon }
 import ./preview
 import ./state
+import ./today
 import ./verdict { DecidingButton }
 import ./wording { amount_text, area_unit, bargain_text }
 
@@ -102,8 +103,8 @@ view Changes(offer: Bargain) {
     for wish in offer.concessions() {
       <li>
         <WishIcon wish={wish}/>
-        "{amount_text(wish, offer.from.at(wish), state.today)} → "
-        <b>{amount_text(wish, offer.to.at(wish), state.today)}</b>
+        "{amount_text(wish, offer.from.at(wish), today.day)} → "
+        <b>{amount_text(wish, offer.to.at(wish), today.day)}</b>
       </li>
     }
   </ul>

@@ -4,6 +4,7 @@ import ./home { Home }
 import ./preview
 import ./state
 import ./terms { Wish }
+import ./today
 import ./wording { amount_text }
 
 pub view HomeCards(homes: [Home]) {
@@ -29,7 +30,7 @@ view HomeCard(home: Home) {
         falls_short = state.search.wishes.gap(home.terms, wish) > 0
         is_past_limit = state.search.limits.rule_out(wish, home.terms.at(wish))
         <li class="fact-{wish.name}" class.short={falls_short} class.past={is_past_limit}>
-          <WishIcon wish={wish}/>{amount_text(wish, home.terms.at(wish), state.today)}
+          <WishIcon wish={wish}/>{amount_text(wish, home.terms.at(wish), today.day)}
           if is_past_limit {
             " is past your limit"
           } else if falls_short {

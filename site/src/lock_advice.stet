@@ -3,6 +3,7 @@ import ./advice { Stretch, smallest_stretch, unlocking_gain }
 import ./limits { Limits }
 import ./state
 import ./terms { Wish }
+import ./today
 import ./verdict { DecidingButton }
 import ./wording { amount_text, homes_text }
 
@@ -71,7 +72,7 @@ view StretchRow(wish: Wish) {
 }
 
 view StretchButton(stretch: Stretch) {
-  amount = amount_text(stretch.wish, stretch.to, state.today)
+  amount = amount_text(stretch.wish, stretch.to, today.day)
 
   <DecidingButton class="small" on.decide={state.stretch(stretch)}>
     <Icon name={icons.move_horizontal}/>"Stretch {stretch.wish.label.lower_ascii()} to {amount}"

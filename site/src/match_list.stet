@@ -2,6 +2,7 @@ import extra/data_table/pagination { Pagination }
 import ./home_card { HomeCards }
 import ./state
 import ./terms { Wish }
+import ./today
 
 const page_size = 12
 
@@ -26,7 +27,7 @@ pub view MatchList() {
         </select>
       </header>
       // The key sends a different list back to its first page.
-      <Pages order={@order} key={(@order, state.search.wishes, state.workplace, state.today)}/>
+      <Pages order={@order} key={(@order, state.search.wishes, state.workplace, today.day)}/>
     </section>
   }
 }

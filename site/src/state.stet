@@ -1,24 +1,15 @@
 // What the page knows, and each way in which that can change.
-import json
-import locale
-import storage
-import time
 import ./advice { Stretch, smallest_stretch }
 import ./bargain { Bargain }
 import ./city { Workplace }
 import ./home { matching }
 import ./listings { listings }
 import ./renter { Example, Goal, Renter }
+import ./save
 import ./scale { Scale }
 import ./search { Deal, Search }
 import ./terms { Wish }
-
-const save_key = "renter"
-
-pub var today = local_day(Clock.now())
-
-// The accepted bargains are saved with the wishes, so Undo is right after a reload and in any tab.
-live saved = storage.slot(save_key, Example.couple.renter(@today))
+import ./today
 
 // The wishes whose sliders are being held, and where each has been dragged to, if it has moved. The
 // page follows a drag, but only saves it once it's let go, so that it's one change.
@@ -29,25 +20,21 @@ data Draft { from: Search, to: Search }
 
 var draft: Draft? = none
 
-live renter = if @draft is some(it) and it.from == @saved.value.search {
-  Renter { ..@saved.value, search: it.to }
+live renter = if @draft is some(it) and it.from == save.renter.search {
+  Renter { ..save.renter, search: it.to }
 } else {
-  @saved.value
+  save.renter
 }
-
-// Whether the first example is standing in for a save that can't be read. A tab that was open
-// before the damage still has its search, and one whose storage is full has its changes.
-pub live is_save_lost = @saved.is_unreadable and @saved.found is none
 
 pub live search = @renter.search
 pub live workplace = @renter.workplace
 pub live goal = @renter.goal
-pub live has_date_passed = @search.wishes.move_in < @today
+pub live has_date_passed = @search.wishes.move_in < today.day
 
 // It's none once the renter has changed anything.
-pub live example = Example.all.first_where(it => it.renter(@today) == @renter)
+pub live example = Example.all.first_where(it => it.renter(today.day) == @renter)
 
-pub live homes = listings(@workplace, @today)
+pub live homes = listings(@workplace, today.day)
 pub live matches = matching(@homes, @search.wishes)
 pub live bargains = @renter.bargains(@homes)
 pub live too_few_left = @renter.too_few_left(@homes)
@@ -67,42 +54,13 @@ pub live stop = if @last_stop is some(it)
   none
 }
 
-fn local_day(now: Moment) -> i32 {
-  i32((locale.local_date(now) else time.date(now)).day_number())
-}
-
-fn update_today() { @today = local_day(Clock.now()) }
-
-// One long sleep until midnight would be late, since timers stop while the device is asleep.
-task follow_the_day {
-  loop {
-    await sleep(1m)
-    update_today()
-  }
-}
-
-type Unchanged {}
-
-// Every change but "Start as" goes through here, so the claims in app.stet cover them all.
 fn change(make_change: pure fn(edit Renter)) {
   @last_stop = none
-  @saved.read_again()
-  is_lost = @is_save_lost
-  @saved.change(it => {
-    earlier = copy it
-    make_change(edit it)
-    note_change(earlier, it)
-
-    // Unless this fails, the slot takes the untouched example for a search that it has found.
-    if is_lost and it == earlier { fail Unchanged {} }
-  }) catch Unchanged(_) {}
+  save.change(make_change)
 }
 
-// This does nothing but show those claims the renter before and after a change.
-fn note_change(_: Renter, _: Renter) {}
-
 pub fn set_wish(wish: Wish, amount: Int) {
-  on_scale = Scale.for_wish(wish, @today).clamp(amount)
+  on_scale = Scale.for_wish(wish, today.day).clamp(amount)
   change(it => it.search.set(wish, on_scale))
   if @search.limits.rule_out(wish, amount) { note_stop(wish, :limit) }
 }
@@ -132,16 +90,16 @@ pub fn let_go(wish: Wish) {
 pub fn redraft() {
   @draft = none
   if @held.is_empty() { return }
-  var to = copy @saved.value.search
+  var to = copy save.renter.search
   for wish, amount in @held {
-    to.set(wish, Scale.for_wish(wish, @today).clamp(amount else continue))
+    to.set(wish, Scale.for_wish(wish, today.day).clamp(amount else continue))
   }
 
-  @draft = Draft { from: @saved.value.search, to }
+  @draft = Draft { from: save.renter.search, to }
 }
 
 pub fn set_limit(wish: Wish, amount: Int) {
-  on_scale = Scale.for_wish(wish, @today).clamp(amount)
+  on_scale = Scale.for_wish(wish, today.day).clamp(amount)
   change(it => it.search.set_limit(wish, on_scale))
   if wish.is_looser(@search.wishes.at(wish), amount) { note_stop(wish, :wish) }
 }
@@ -153,7 +111,7 @@ fn note_stop(wish: Wish, obstacle: Obstacle) {
 // Adds a limit at the wish, or removes it. Another tab may have just changed that limit too.
 pub fn toggle_limit(wish: Wish) {
   shown = @search.limits.at(wish)
-  scale = Scale.for_wish(wish, @today)
+  scale = Scale.for_wish(wish, today.day)
   change(it => {
     if it.search.limits.at(wish) != shown { return }
     start = scale.clamp(it.search.wishes.at(wish))
@@ -170,17 +128,17 @@ pub fn toggle_lock(wish: Wish) {
 // If the bargain is out of date, nothing changes, and the list is about to show the current ones.
 // Its homes were counted for one workplace on one day, and either may have just changed.
 pub fn accept(offer: Bargain) {
-  counted_for = (@workplace, @today)
-  update_today()
-  day = @today
+  counted_for = (@workplace, today.day)
+  today.catch_up()
+  day = today.day
   change(it => if (it.workplace, day) == counted_for { _ = it.search.accept(offer) })
 }
 
 // Nothing changes unless the advice would still have this very row, whatever another tab or a new
 // day has done since it was drawn.
 pub fn stretch(shown: Stretch) {
-  update_today()
-  day = @today
+  today.catch_up()
+  day = today.day
   change(it => {
     current = listings(it.workplace, day)
     if it.too_few_left(current) is not none
@@ -201,17 +159,12 @@ pub fn set_goal(count: Goal) { change(it => it.goal = count) }
 
 // Whether the renter has changed anything, even in a tab that this one hasn't yet heard from.
 pub fn has_own_search() -> Bool {
-  @saved.read_again()
+  save.catch_up()
   @example is none
 }
 
 pub fn start_as(chosen: Example) {
-  update_today()
+  today.catch_up()
   @last_stop = none
-  @saved.set(chosen.renter(@today))
-
-  // The slot won't replace a save that it can't read with the example that was standing in for it.
-  if @saved.is_unreadable and not @saved.has_failed {
-    _ = Storage.set(:local, save_key, json.encode(@saved.value))
-  }
+  save.overwrite(chosen.renter(today.day))
 }

@@ -1,5 +1,6 @@
 import ./renter { Goal }
 import ./state
+import ./today
 import ./wording { amount_text, homes_text }
 
 const goals: List<Goal> = [1, 3, 5, 10, 20]
@@ -8,7 +9,7 @@ pub view Verdict() {
   <div class="verdict">
     <h1 id="verdict" tabindex="-1" aria-live="polite">{headline(state.matches.size)}</h1>
     if state.has_date_passed {
-      date = amount_text(:move_in, state.search.wishes.move_in, state.today)
+      date = amount_text(:move_in, state.search.wishes.move_in, today.day)
       <p id="passed" role="status">
         "Your moving date, {date}, has passed. No home is free by then."
       </p>

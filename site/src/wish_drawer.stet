@@ -3,6 +3,7 @@ import widgets/dialog
 import ./home_card { WishIcon }
 import ./state
 import ./terms { Wish }
+import ./today
 import ./wish_panel { WishPanel }
 import ./wording { amount_text, homes_text }
 
@@ -31,10 +32,10 @@ pub view WishDrawer() {
             <WishIcon wish={wish}/>
           }
           <span>
-            {amount_text(wish, state.search.wishes.at(wish), state.today)}
+            {amount_text(wish, state.search.wishes.at(wish), today.day)}
             if has_passed { <b class="passed">" has passed"</b> }
             if state.search.limits.at(wish) is some(limit) {
-              <small>" limit {amount_text(wish, limit, state.today)}"</small>
+              <small>" limit {amount_text(wish, limit, today.day)}"</small>
             }
           </span>
         </li>

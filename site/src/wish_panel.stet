@@ -7,6 +7,7 @@ import ./preview
 import ./scale { Scale }
 import ./state
 import ./terms { Wish }
+import ./today
 import ./wording { amount_text }
 
 pub view WishPanel() {
@@ -22,14 +23,14 @@ pub view WishPanel() {
 view WishControl(wish: Wish) {
   live amount = state.search.wishes.at(wish)
   live is_locked = state.search.locks.has(wish)
-  live scale = Scale.for_wish(wish, state.today)
+  live scale = Scale.for_wish(wish, today.day)
 
   <div class="wish wish-{wish.name}" class.locked={@is_locked}>
     <div class="top">
       <span class="name">
         {wish.label}
         if preview.bargain is some(offer) and offer.concessions().has(wish) {
-          <small class="stretch">"→ {amount_text(wish, offer.to.at(wish), state.today)}"</small>
+          <small class="stretch">"→ {amount_text(wish, offer.to.at(wish), today.day)}"</small>
         } else if wish == :move_in and state.has_date_passed {
           <small class="passed">"has passed"</small>
         } else {
