@@ -1,7 +1,8 @@
 import icons { Icon }
 import ./amount_fields { AmountField, AmountSlider }
 import ./scale { Scale }
-import ./state { Obstacle }
+import ./state
+import ./stopped { Obstacle }
 import ./terms { Wish }
 
 pub view LimitControl(wish: Wish, scale: Scale, is_locked: Bool) {
@@ -32,7 +33,7 @@ pub view LimitControl(wish: Wish, scale: Scale, is_locked: Bool) {
         on.set={state.set_limit(wish, value)}
       />
       <p class="stopped" role="status">
-        if state.stop is some(stop) and stop.wish == wish { {reason(stop.obstacle)} }
+        if stopped.obstacle_for(wish) is some(obstacle) { {reason(obstacle)} }
       </p>
     }
   </div>

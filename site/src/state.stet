@@ -8,6 +8,7 @@ import ./renter { Example, Goal, Renter }
 import ./save
 import ./scale { Scale }
 import ./search { Deal, Search }
+import ./stopped
 import ./terms { Wish }
 import ./today
 
@@ -39,30 +40,15 @@ pub live matches = matching(@homes, @search.wishes)
 pub live bargains = @renter.bargains(@homes)
 pub live too_few_left = @renter.too_few_left(@homes)
 
-// A wish that stopped at its limit, or a limit that stopped at its wish.
-pub type Obstacle = limit | wish
-pub data Stop { wish: Wish, obstacle: Obstacle, amount: i32 }
-
-var last_stop: Stop? = none
-
-// Where the latest change stopped short, unless another tab has since moved either amount.
-pub live stop = if @last_stop is some(it)
-    and @search.wishes.at(it.wish) == it.amount
-    and @search.limits.at(it.wish) == it.amount {
-  @last_stop
-} else {
-  none
-}
-
 fn change(make_change: pure fn(edit Renter)) {
-  @last_stop = none
+  stopped.forget()
   save.change(make_change)
 }
 
 pub fn set_wish(wish: Wish, amount: Int) {
   on_scale = Scale.for_wish(wish, today.day).clamp(amount)
   change(it => it.search.set(wish, on_scale))
-  if @search.limits.rule_out(wish, amount) { note_stop(wish, :limit) }
+  stopped.note_if_past(:limit, wish, amount)
 }
 
 pub action hold(wish: Wish) {
@@ -79,7 +65,7 @@ pub fn slide(wish: Wish, amount: Int) {
   if not @held.has(wish) { return set_wish(wish, amount) }
   @held[wish] = amount
   redraft()
-  if @search.limits.rule_out(wish, amount) { note_stop(wish, :limit) } else { @last_stop = none }
+  stopped.note_if_past(:limit, wish, amount)
 }
 
 pub fn let_go(wish: Wish) {
@@ -101,11 +87,7 @@ pub fn redraft() {
 pub fn set_limit(wish: Wish, amount: Int) {
   on_scale = Scale.for_wish(wish, today.day).clamp(amount)
   change(it => it.search.set_limit(wish, on_scale))
-  if wish.is_looser(@search.wishes.at(wish), amount) { note_stop(wish, :wish) }
-}
-
-fn note_stop(wish: Wish, obstacle: Obstacle) {
-  @last_stop = Stop { wish, obstacle, amount: @search.wishes.at(wish) }
+  stopped.note_if_past(:wish, wish, amount)
 }
 
 // Adds a limit at the wish, or removes it. Another tab may have just changed that limit too.
@@ -165,6 +147,6 @@ pub fn has_own_search() -> Bool {
 
 pub fn start_as(chosen: Example) {
   today.catch_up()
-  @last_stop = none
+  stopped.forget()
   save.overwrite(chosen.renter(today.day))
 }
