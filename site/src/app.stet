@@ -4,6 +4,7 @@ import ./bargain_list { BargainList }
 import ./city_map { CityMap }
 import ./deal_list { DealList }
 import ./double_press { drop_stray_presses }
+import ./drag
 import ./example_picker { ExamplePicker }
 import ./listings { home_count }
 import ./lock_advice { LockAdvice }
@@ -11,6 +12,7 @@ import ./match_list { MatchList }
 import ./renter { Renter }
 import ./save
 import ./search { Search }
+import ./slider
 import ./state
 import ./terms { Wish }
 import ./verdict { Verdict }
@@ -51,7 +53,7 @@ claim before save.note_change(earlier, later) {
 
 // Each of those changes is only made by the controls that are meant for it.
 claim never uses Search.toggle_lock except [wish_panel.LockButton, lock_advice.UnlockButton]
-claim never uses Search.set except [wish_panel.Slider, wish_panel.Amount]
+claim never uses Search.set except [slider.WishSlider, wish_panel.Amount, drag.as_if_let_go]
 claim never uses Search.set_limit except [limit_control.LimitControl, lock_advice.StretchButton]
 claim never uses Search.accept except [bargain_list.AcceptButton]
 claim never uses Search.undo except [DealList]

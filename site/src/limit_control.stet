@@ -1,11 +1,11 @@
 import icons { Icon }
-import ./amount_fields { AmountField, AmountSlider }
-import ./scale { Scale }
+import ./amount_field { AmountField }
+import ./slider { Slider }
 import ./state
 import ./stopped { Obstacle }
 import ./terms { Wish }
 
-pub view LimitControl(wish: Wish, scale: Scale, is_locked: Bool) {
+pub view LimitControl(wish: Wish, is_locked: Bool) {
   live limit = state.search.limits.at(wish)
   live name = "{wish.label} limit"
 
@@ -24,13 +24,14 @@ pub view LimitControl(wish: Wish, scale: Scale, is_locked: Bool) {
       <LimitButton wish={wish} has_limit={@limit is not none} is_locked={is_locked}/>
     </div>
     if @limit is some(limit) {
-      <AmountSlider
+      // A limit has no bargains to lose on its way, so each step of its drag is saved at once.
+      <Slider
         wish={wish}
         name={@name}
-        scale={scale}
         amount={limit}
         is_locked={is_locked}
         on.set={state.set_limit(wish, value)}
+        on.move={state.set_limit(wish, value)}
       />
       <p class="stopped" role="status">
         if stopped.obstacle_for(wish) is some(obstacle) { {reason(obstacle)} }

@@ -1,6 +1,7 @@
 // The search as it's kept in the browser, where every tab shares it.
 import json
 import storage
+import ./drag
 import ./renter { Example, Renter }
 import ./today
 
@@ -22,6 +23,9 @@ type Unchanged {}
 
 // Every change but "Start as" goes through here, so the claims in app.stet cover them all.
 pub fn change(make_change: pure fn(edit Renter)) {
+  // app.stet lets that function set a wish, but only to show a drag, and never to save one.
+  claim never uses drag.as_if_let_go
+
   catch_up()
   was_lost = @is_lost
   @slot.change(it => {

@@ -2,43 +2,29 @@
 import ./advice { Stretch, smallest_stretch }
 import ./bargain { Bargain }
 import ./city { Workplace }
+import ./drag
 import ./home { matching }
 import ./listings { listings }
 import ./renter { Example, Goal, Renter }
 import ./save
 import ./scale { Scale }
-import ./search { Deal, Search }
+import ./search { Deal }
 import ./stopped
 import ./terms { Wish }
 import ./today
 
-// The wishes whose sliders are being held, and where each has been dragged to, if it has moved. The
-// page follows a drag, but only saves it once it's let go, so that it's one change.
-var held = Map<Wish, Int?>()
-
-// What the saved search would become if they were let go now.
-data Draft { from: Search, to: Search }
-
-var draft: Draft? = none
-
-live renter = if @draft is some(it) and it.from == save.renter.search {
-  Renter { ..save.renter, search: it.to }
-} else {
-  save.renter
-}
-
-pub live search = @renter.search
-pub live workplace = @renter.workplace
-pub live goal = @renter.goal
+pub live search = drag.renter.search
+pub live workplace = drag.renter.workplace
+pub live goal = drag.renter.goal
 pub live has_date_passed = @search.wishes.move_in < today.day
 
 // It's none once the renter has changed anything.
-pub live example = Example.all.first_where(it => it.renter(today.day) == @renter)
+pub live example = Example.all.first_where(it => it.renter(today.day) == drag.renter)
 
 pub live homes = listings(@workplace, today.day)
 pub live matches = matching(@homes, @search.wishes)
-pub live bargains = @renter.bargains(@homes)
-pub live too_few_left = @renter.too_few_left(@homes)
+pub live bargains = drag.renter.bargains(@homes)
+pub live too_few_left = drag.renter.too_few_left(@homes)
 
 fn change(make_change: pure fn(edit Renter)) {
   stopped.forget()
@@ -49,39 +35,6 @@ pub fn set_wish(wish: Wish, amount: Int) {
   on_scale = Scale.for_wish(wish, today.day).clamp(amount)
   change(it => it.search.set(wish, on_scale))
   stopped.note_if_past(:limit, wish, amount)
-}
-
-pub action hold(wish: Wish) {
-  restart if running for wish
-
-  @held[wish] = none
-
-  // The slider says when it's let go, unless it or the page has gone by then.
-  await Window.wait_for(["mouseup", "pagehide"])
-  let_go(wish)
-}
-
-pub fn slide(wish: Wish, amount: Int) {
-  if not @held.has(wish) { return set_wish(wish, amount) }
-  @held[wish] = amount
-  redraft()
-  stopped.note_if_past(:limit, wish, amount)
-}
-
-pub fn let_go(wish: Wish) {
-  if @held.swap_remove(wish) is some(some(amount)) { set_wish(wish, amount) }
-  redraft()
-}
-
-pub fn redraft() {
-  @draft = none
-  if @held.is_empty() { return }
-  var to = copy save.renter.search
-  for wish, amount in @held {
-    to.set(wish, Scale.for_wish(wish, today.day).clamp(amount else continue))
-  }
-
-  @draft = Draft { from: save.renter.search, to }
 }
 
 pub fn set_limit(wish: Wish, amount: Int) {
@@ -103,7 +56,7 @@ pub fn toggle_limit(wish: Wish) {
 
 // Another tab may have just toggled this lock too, or changed what it would hold.
 pub fn toggle_lock(wish: Wish) {
-  shown = copy @renter
+  shown = copy drag.renter
   change(it => if it.agrees_on(wish, shown) { it.search.toggle_lock(wish) })
 }
 

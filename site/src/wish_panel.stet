@@ -1,10 +1,11 @@
 import icons { Icon }
-import ./amount_fields { AmountField, AmountSlider }
+import ./amount_field { AmountField }
 import ./city { Workplace }
 import ./histogram { Histogram }
 import ./limit_control { LimitControl }
 import ./preview
 import ./scale { Scale }
+import ./slider { WishSlider }
 import ./state
 import ./terms { Wish }
 import ./today
@@ -45,9 +46,9 @@ view WishControl(wish: Wish) {
       if state.search.limits.at(wish) is some(limit) {
         <span class="mark" style.--at={@scale.fraction(limit)}></span>
       }
-      <Slider wish={wish} scale={@scale} amount={@amount} is_locked={@is_locked}/>
+      <WishSlider wish={wish} amount={@amount} is_locked={@is_locked}/>
     </div>
-    <LimitControl wish={wish} scale={@scale} is_locked={@is_locked}/>
+    <LimitControl wish={wish} is_locked={@is_locked}/>
     if wish == :commute { <WorkplaceChoice/> }
   </div>
 }
@@ -61,27 +62,6 @@ view LockButton(wish: Wish, is_locked: Bool) {
   >
     <Icon name={if is_locked { icons.lock } else { icons.lock_open }}/>
   </button>
-}
-
-view Slider(wish: Wish, scale: Scale, amount: Int, is_locked: Bool) {
-  // Something else may change the search during a drag, such as another tab.
-  task follow_changes {
-    restart on amount
-
-    state.redraft()
-  }
-
-  <AmountSlider
-    wish={wish}
-    name={wish.label}
-    scale={scale}
-    amount={amount}
-    is_locked={is_locked}
-    on.set={state.slide(wish, value)}
-    on.pointerdown={if event.button == 0 { state.hold(wish) }}
-    on.pointerup={state.let_go(wish)}
-    on.pointercancel={state.let_go(wish)}
-  />
 }
 
 table bound_words(wish: Wish) -> Str {
