@@ -1,6 +1,7 @@
 import icons { Icon }
 import widgets/dialog
 import ./bargain_list { BargainList }
+import ./changes
 import ./city_map { CityMap }
 import ./deal_list { DealList }
 import ./double_press { drop_stray_presses }
@@ -13,7 +14,6 @@ import ./renter { Renter }
 import ./save
 import ./search { Search }
 import ./slider
-import ./state
 import ./terms { Wish }
 import ./verdict { Verdict }
 import ./wish_drawer { WishDrawer }
@@ -58,16 +58,16 @@ claim never uses Search.set_limit except [limit_control.LimitControl, lock_advic
 claim never uses Search.accept except [bargain_list.AcceptButton]
 claim never uses Search.undo except [DealList]
 claim never uses Renter.set_workplace except [wish_panel.WorkplaceChoice]
-claim never uses state.start_as except [example_picker.start_over]
+claim never uses changes.start_as except [example_picker.start_over]
 
 // A search that the renter has changed is only replaced after a yes.
-claim before state.start_as(_) {
-  dialog.confirm returned true or state.has_own_search returned false
+claim before changes.start_as(_) {
+  dialog.confirm returned true or changes.has_own_search returned false
 }
 
 // There's no other way to save a search.
 claim never uses Storage.set except [save.change, save.overwrite]
-claim never uses save.overwrite except [state.start_as]
+claim never uses save.overwrite except [changes.start_as]
 
 view Page() {
   <div class="page" on.mount={drop_stray_presses()}>

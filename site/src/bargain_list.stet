@@ -1,5 +1,6 @@
 import icons { Icon }
 import ./bargain { Bargain }
+import ./changes
 import ./facade { Facade }
 import ./home_card { HomeCards, WishIcon }
 import ./preview
@@ -91,7 +92,7 @@ pub view AcceptButton(offer: Bargain, children: view(), ...button) {
     class="accept"
     on.decide={
       preview.point_at(none)
-      state.accept(offer)
+      changes.accept(offer)
     }
   >
     children()

@@ -1,4 +1,5 @@
 import icons { Icon }
+import ./changes
 import ./state
 import ./verdict { DecidingButton }
 import ./wording { bargain_text }
@@ -14,7 +15,7 @@ pub view DealList() {
           <Icon name={icons.handshake}/>
           <p><b>"Agreed: "</b>{bargain_text(deal.from, deal.to)}</p>
           if at == @deals.size - 1 {
-            <DecidingButton class="small" on.decide={state.undo(deal)}>
+            <DecidingButton class="small" on.decide={changes.undo(deal)}>
               <Icon name={icons.undo_2}/>"Undo"
             </DecidingButton>
           }

@@ -1,4 +1,5 @@
 import widgets/dialog
+import ./changes
 import ./renter { Example }
 import ./state
 
@@ -6,7 +7,7 @@ import ./state
 action start_over(example: Example) {
   skip if running
 
-  if state.has_own_search() {
+  if changes.has_own_search() {
     is_sure = await dialog.confirm(
       "Start a new search?",
       detail: "Your wishes, locks, limits and accepted bargains will be replaced.",
@@ -15,7 +16,7 @@ action start_over(example: Example) {
     if not is_sure { return }
   }
 
-  state.start_as(example)
+  changes.start_as(example)
 }
 
 pub view ExamplePicker() {

@@ -1,5 +1,6 @@
 import icons { Icon }
 import ./amount_field { AmountField }
+import ./changes
 import ./slider { Slider }
 import ./state
 import ./stopped { Obstacle }
@@ -18,7 +19,7 @@ pub view LimitControl(wish: Wish, is_locked: Bool) {
           name={@name}
           amount={limit}
           is_locked={is_locked}
-          on.set={state.set_limit(wish, value)}
+          on.set={changes.set_limit(wish, value)}
         />
       }
       <LimitButton wish={wish} has_limit={@limit is not none} is_locked={is_locked}/>
@@ -30,8 +31,8 @@ pub view LimitControl(wish: Wish, is_locked: Bool) {
         name={@name}
         amount={limit}
         is_locked={is_locked}
-        on.set={state.set_limit(wish, value)}
-        on.move={state.set_limit(wish, value)}
+        on.set={changes.set_limit(wish, value)}
+        on.move={changes.set_limit(wish, value)}
       />
       <p class="stopped" role="status">
         if stopped.obstacle_for(wish) is some(obstacle) { {reason(obstacle)} }
@@ -48,7 +49,7 @@ view LimitButton(wish: Wish, has_limit: Bool, is_locked: Bool) {
     class="ghost"
     aria-label="{verb} limit on {wish.label.lower_ascii()}"
     disabled={is_locked}
-    on.click={state.toggle_limit(wish)}
+    on.click={changes.toggle_limit(wish)}
   >
     <Icon name={if has_limit { icons.x } else { icons.plus }}/>
     if not has_limit { "Add limit" }

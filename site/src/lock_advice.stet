@@ -1,5 +1,6 @@
 import icons { Icon }
 import ./advice { Stretch, smallest_stretch, unlocking_gain }
+import ./changes
 import ./limits { Limits }
 import ./state
 import ./terms { Wish }
@@ -54,7 +55,7 @@ view Gain(count: Int) {
 }
 
 view UnlockButton(wish: Wish) {
-  <DecidingButton class="small" on.decide={state.toggle_lock(wish)}>
+  <DecidingButton class="small" on.decide={changes.toggle_lock(wish)}>
     <Icon name={icons.lock_open}/>"Unlock {wish.label.lower_ascii()}"
   </DecidingButton>
 }
@@ -74,7 +75,7 @@ view StretchRow(wish: Wish) {
 view StretchButton(stretch: Stretch) {
   amount = amount_text(stretch.wish, stretch.to, today.day)
 
-  <DecidingButton class="small" on.decide={state.stretch(stretch)}>
+  <DecidingButton class="small" on.decide={changes.stretch(stretch)}>
     <Icon name={icons.move_horizontal}/>"Stretch {stretch.wish.label.lower_ascii()} to {amount}"
   </DecidingButton>
 }

@@ -1,9 +1,9 @@
 // The sliders, and the way from a key, a mouse or a finger on one to a change.
 import browser
+import ./changes
 import ./double_press { is_stray }
 import ./drag
 import ./scale { Scale }
-import ./state
 import ./stopped
 import ./terms { Wish }
 import ./today
@@ -16,12 +16,12 @@ pub view WishSlider(wish: Wish, amount: i32, is_locked: Bool) {
     name={wish.label}
     amount={amount}
     is_locked={is_locked}
-    on.set={state.set_wish(wish, value)}
+    on.set={changes.set_wish(wish, value)}
     on.move={
       drag.move_to(wish, value)
       stopped.note_if_past(:limit, wish, value)
     }
-    on.let_go={if drag.end(wish) is some(dragged_to) { state.set_wish(wish, dragged_to) }}
+    on.let_go={if drag.end(wish) is some(dragged_to) { changes.set_wish(wish, dragged_to) }}
     on.call_off={drag.end(wish)}
   />
 }

@@ -1,3 +1,4 @@
+import ./changes
 import ./renter { Goal }
 import ./state
 import ./today
@@ -26,7 +27,7 @@ pub view Verdict() {
             class="small"
             aria-label={homes_text(goal)}
             aria-pressed={goal == state.goal}
-            on.click={state.set_goal(goal)}
+            on.click={changes.set_goal(goal)}
           >
             "{goal}"
           </button>

@@ -1,5 +1,6 @@
 import icons { Icon }
 import ./amount_field { AmountField }
+import ./changes
 import ./city { Workplace }
 import ./histogram { Histogram }
 import ./limit_control { LimitControl }
@@ -58,7 +59,7 @@ view LockButton(wish: Wish, is_locked: Bool) {
     class="lock icon ghost"
     aria-label="Lock {wish.label.lower_ascii()}"
     aria-pressed={is_locked}
-    on.click={state.toggle_lock(wish)}
+    on.click={changes.toggle_lock(wish)}
   >
     <Icon name={if is_locked { icons.lock } else { icons.lock_open }}/>
   </button>
@@ -76,12 +77,12 @@ view Amount(wish: Wish, amount: Int, is_locked: Bool) {
     name={wish.label}
     amount={amount}
     is_locked={is_locked}
-    on.set={state.set_wish(wish, value)}
+    on.set={changes.set_wish(wish, value)}
   />
 }
 
 view WorkplaceChoice() {
-  <select aria-label="Workplace" value={state.workplace} on.change={state.set_workplace(value)}>
+  <select aria-label="Workplace" value={state.workplace} on.change={changes.set_workplace(value)}>
     for workplace in Workplace.all {
       <option value={workplace.name}>"To {workplace.label}"</option>
     }

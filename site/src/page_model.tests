@@ -1,11 +1,17 @@
 // Uses the page beside a plain model of README.md's rules, and reads it all back after each step.
 import random { Rng }
 import test_tabs { BrowserTab, css, open_tab }
-import ./home { Home }
+import ./advice { Stretch }
+import ./bargain { Bargain }
+import ./city { Workplace }
+import ./home { Home, matching }
 import ./limits { Limits }
+import ./listings { listings }
 import ./offers { offers }
 import ./reading { deals, find_home, limits_shown, lock_button, locks, prospect, test_day, verdict }
-import ./terms { Terms }
+import ./renter { Goal }
+import ./scale { Scale }
+import ./terms { Terms, Wish }
 import ./wording { amount_text, bargain_text, homes_text, ruled_out_text }
 
 with test_tabs
