@@ -1,6 +1,8 @@
-import test_tabs { BrowserTab, css, open_blank_tab, open_tab, wait }
+import test_tabs { css, open_tab, wait }
 import ./limits { Limits }
-import ./reading { add_limit, bargains, deals, limits_shown, locks, matches, verdict }
+import ./opening { open_tab_apart, open_tab_behind, open_tab_in, put_behind, put_save, save_of }
+import ./reading { bargains, deals, limits_shown, locks, matches, verdict }
+import ./using { add_limit }
 
 with test_tabs
 
@@ -29,13 +31,6 @@ test "two tabs share their locks and their bargains" {
   expect not bargains(first).any(sentence => sentence.starts_with("Pay"))
   second.click("Undo")
   expect deals(first).is_empty() and first.is_disabled("Rent")
-}
-
-// A tab that still shows the first screen, since it hasn't yet heard what the other one has saved.
-fn open_tab_behind(other: BrowserTab) -> BrowserTab {
-  tab = open_tab("/", browser: "behind")
-  tab.store(:local, "renter", other.stored(:local, "renter"), is_heard: false)
-  tab
 }
 
 test "a bargain isn't accepted once another tab has changed the workplace that it counted on" {
@@ -88,10 +83,10 @@ test "a tab that's behind can't pass or replace a limit that another has added" 
 }
 
 test "Undo doesn't take back a bargain that another tab has accepted since" {
-  (other, tab) = (open_tab("/"), open_tab("/", browser: "behind"))
+  (other, tab) = (open_tab("/"), open_tab_apart())
   for it in [other, tab] { it.click("Accept: Take 50 sq ft less") }
   other.click("Accept: Take 10 sq ft less")
-  tab.store(:local, "renter", other.stored(:local, "renter"), is_heard: false)
+  put_behind(tab, other)
   tab.click("Undo")
   expect deals(tab) == ["Agreed: Take 50 sq ft less", "Agreed: Take 10 sq ft less"]
 }
@@ -117,9 +112,7 @@ test "a locked moving date doesn't slip as the days go by" {
 }
 
 test "today is the renter's own day" {
-  tab = open_blank_tab()
-  tab.set_time_zone("Pacific/Honolulu")
-  tab.visit("/")
+  tab = open_tab_in("Pacific/Honolulu")
 
   // It's still February 28 there, and the first search is for 30 days on.
   expect tab.texts(css(".wish-move_in .amount")) == ["Mar 30"]
@@ -129,9 +122,9 @@ test "a saved search is turned down if Undo would loosen its locked wish" {
   tab = open_tab("/")
   tab.click("Accept: Take 50 sq ft less")
   tab.click("Lock floor area")
-  saved = tab.stored(:local, "renter") else panic("nothing was saved")
+  saved = save_of(tab) else panic("nothing was saved")
   for (area_before, agreed) in [(900, "Agreed: Take 100 sq ft less"), (700, "")] {
-    tab.store(:local, "renter", saved.replace(`"area":850`, `"area":` + "{area_before}"))
+    put_save(tab, saved.replace(`"area":850`, `"area":` + "{area_before}"))
     tab.reload()
     expect deals(tab).join("") == agreed
   }
@@ -139,7 +132,7 @@ test "a saved search is turned down if Undo would loosen its locked wish" {
 
 test "the page works when what was saved is damaged, or nothing more can be saved" {
   tab = open_tab("/")
-  tab.store(:local, "renter", `{"search": 7}`)
+  put_save(tab, `{"search": 7}`)
   tab.reload()
   tab.set_storage_full(true)
   tab.click("Accept: Take 50 sq ft less")

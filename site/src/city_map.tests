@@ -1,8 +1,9 @@
 import random
 import test_tabs { BoundingBox, BrowserTab, css, open_tab, wait }
 import ./listings { listings }
+import ./opening { open_touch_screen, open_window }
 import ./reading { prospect, test_day }
-import ./touching { open_touch_screen }
+import ./using { find_home, pick }
 
 with test_tabs
 
@@ -42,17 +43,8 @@ test "the commute's circle follows the workplace" {
   expect center(tab, "circle.ring") == "462,414"
 }
 
-fn pick(tab: BrowserTab, x: F64, y: F64) -> List<Text> {
-  tab.point_at(css("#map"), x, y)
-  tab.pointer_down()
-  tab.pointer_up()
-  wait(1s)
-  tab.texts(css("#picked h3"))
-}
-
 test "a click on a dot shows that listing, at any zoom, and a click on the sea puts it away" {
-  tab = open_tab("/")
-  tab.resize(1440, 900)
+  tab = open_window(1440, 900)
   expect pick(tab, 121.0, 299.0) == ["423 Anchor Ave"]
   expect pick(tab, 585.0, 420.0).is_empty()
   tab.click("Zoom in")
@@ -62,8 +54,7 @@ test "a click on a dot shows that listing, at any zoom, and a click on the sea p
 
 test "dragging the map keeps the picked home and its bargain" {
   set_time_limit(2m)
-  tab = open_tab("/")
-  tab.resize(1400, 900)
+  tab = open_window(1400, 900)
   bargain = "+3 homes Pay $380 more Bargain for this home"
   expect pick(tab, 264.0, 384.0) == ["310 Baker Ave"] and prospect(tab) == bargain
   tab.click("Zoom in")
@@ -81,8 +72,7 @@ test "dragging the map keeps the picked home and its bargain" {
 
 test "a click on a pin picks its home, though a neighbor's dot is nearer" {
   set_time_limit(2m)
-  tab = open_tab("/")
-  tab.resize(1400, 900)
+  tab = open_window(1400, 900)
   tab.click("Accept: Commute 19 minutes longer")
   for x in [89.0, 103.0] {
     expect pick(tab, x, 468.0) == ["456 Mercer Row"] and prospect(tab) == "This home matches."
@@ -93,8 +83,7 @@ test "a click on a pin picks its home, though a neighbor's dot is nearer" {
 
 test "so does a click on a previewed pin, even if the click takes the focus and ends the preview" {
   set_time_limit(2m)
-  tab = open_tab("/")
-  tab.resize(1400, 900)
+  tab = open_window(1400, 900)
   preview = "Preview: Commute 19 minutes longer"
   if each(true, false) { tab.click(preview) } else { tab.focus(preview) }
   expect pick(tab, 89.0, 468.0) == ["456 Mercer Row"]
@@ -169,8 +158,7 @@ test "a press on or near any pin picks the home that's drawn there, at any zoom"
 test "a home in the map's bottom corner can be picked, and the zoom buttons still work" {
   set_time_limit(2m)
   (width, height) = each((1400, 900), (320, 568))
-  tab = open_tab("/")
-  tab.resize(width, height)
+  tab = open_window(width, height)
   whole = tab.bounding_box(css("#map")).width
   expect pick(tab, 444.0, 564.0) == ["376 Heron Ave"]
   expect tab.bounding_box(css("#map")).width == whole
@@ -226,8 +214,7 @@ test "the keyboard can show where a match is" {
 
 test "the keyboard can show a listing that doesn't match" {
   tab = open_tab("/")
-  tab.type("Find a listing", "310 baker")
-  tab.press("enter")
+  find_home(tab, "310 baker")
   expect tab.texts(css("#picked h3")) == ["310 Baker Ave"] and center(tab, ".halo") == "264,384"
 }
 
@@ -240,8 +227,7 @@ fn highlights(tab: BrowserTab) -> List<Text> {
 
 test "Tab reaches every bargain and card, and lights up the map as the pointer does" {
   set_time_limit(2m)
-  tab = open_tab("/")
-  tab.resize(1440, 2400)  // Scrolling would move things under the pointer.
+  tab = open_window(1440, 2400)  // Scrolling would move things under the pointer.
   tab.type("Rent", "2000")
   tab.click(css(".bargain:last-child .peek"))
   tab.click(css("h1"))
@@ -274,8 +260,7 @@ test "the keyboard finds the same listing as a click on its dot" {
   for id in 0..homes.size by 71 {
     home = homes[id]
     expect pick(mouse, F64(home.place.x), F64(home.place.y)) == [home.address]
-    keyboard.type("Find a listing", home.address)
-    keyboard.press("enter")
+    find_home(keyboard, home.address)
     expect keyboard.texts(css("#picked")) == mouse.texts(css("#picked"))
     expect highlights(keyboard) == highlights(mouse)
   }

@@ -1,5 +1,6 @@
 import test_tabs { open_tab }
-import ./reading { deals, enter, verdict }
+import ./reading { deals, verdict }
+import ./using { enter }
 
 with test_tabs
 

@@ -1,8 +1,10 @@
 import random
-import test_tabs { BrowserTab, css, open_blank_tab, wait }
+import test_tabs { BrowserTab, css, wait }
 import ./limits { Limits }
+import ./opening { open_touch_screen, open_window, save_of }
 import ./reading { deals, limits_shown, locks, test_day, verdict }
-import ./touching { make_room, open_drawer, open_touch_screen, swipe, tap }
+import ./touching { open_drawer, swipe, tap }
+import ./using { make_room }
 
 with test_tabs
 
@@ -62,14 +64,6 @@ table Device | width: Int | height: Int | has_touch: Bool {
   narrow     | 768        | 700         | false
 }
 
-fn Device.open(self, browser: Str) -> BrowserTab {
-  tab = open_blank_tab(browser: browser)
-  if @has_touch { tab.add_touch_screen() }
-  tab.resize(@width, @height)
-  tab.visit("/")
-  tab
-}
-
 // A session in which each button moves, opens, closes or scrolls something.
 const moving_buttons: List<Text> = [
   "Accept: Take 50 sq ft less", "Jump to your matches ↓", "Undo",
@@ -81,14 +75,15 @@ const moving_buttons: List<Text> = [
 
 // What's saved, what's said, and whether a field or a menu has been pressed.
 fn outcome(tab: BrowserTab) -> (Text?, Text, Int) {
-  (tab.stored(:local, "renter"), tab.screen(), tab.count(css("input:focus, select:focus")))
+  (save_of(tab), tab.screen(), tab.count(css("input:focus, select:focus")))
 }
 
 test "a double tap or click on any part of a button that moves things does just what one does" {
   set_time_limit(5m)
   device = Device.all[each(0..4)]
   var rng = random.new(u64(Int(device)))
-  (once, twice) = (device.open("once"), device.open("twice"))
+  once = open_window(device.width, device.height, has_touch: device.has_touch, browser: "once")
+  twice = open_window(device.width, device.height, has_touch: device.has_touch, browser: "twice")
   for button in moving_buttons {
     if device == :laptop and button is "Change or lock wishes" | "See 6 homes" { continue }
     (across, down) = (0.2 + 0.6 * rng.float(), 0.1 + 0.8 * rng.float())
@@ -129,7 +124,7 @@ test "a double tap or click on any part of a button that moves things does just 
 
 test "a double click near the top of the date's ✕ leaves the date alone" {
   set_time_limit(2m)
-  tab = Device.laptop.open("tab")
+  tab = open_window(1400, 900)
   tab.click("Add limit on moving date")
   tab.scroll_by("Moving date", 0.0, 2000.0)
   wait(1s)

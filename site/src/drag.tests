@@ -1,7 +1,10 @@
 // One drag of a wish's slider is one change.
-import test_tabs { BrowserTab, css, open_blank_tab, open_tab, wait }
+import test_tabs { BrowserTab, css, open_tab }
 import ./limits { Limits }
-import ./reading { add_limit, deals, limits_shown, verdict }
+import ./opening { open_tab_on }
+import ./reading { deals, limits_shown, place_of, verdict }
+import ./touching { open_drawer }
+import ./using { add_limit }
 
 with test_tabs
 
@@ -14,21 +17,11 @@ fn old_save() -> Text {
   `{"search":` + search + `,"workplace":"city_hall","goal":5}`
 }
 
-fn open_old_save() -> BrowserTab {
-  tab = open_blank_tab()
-  tab.store(:local, "renter", old_save())
-  tab.visit("/")
-  tab
-}
-
-// Where the middle of the rent's thumb, which is 16 pixels wide, is at this amount.
-fn x_of(tab: BrowserTab, rent: Int) -> F64 {
-  8.0 + (tab.bounding_box("Rent").width - 16.0) * F64(rent - 600) / 3100.0
-}
+fn open_old_save() -> BrowserTab { open_tab_on(old_save()) }
 
 // This names the track, since a step can't name a slider that another tab has just locked.
 fn point_at_rent(tab: BrowserTab, rent: Int) {
-  tab.point_at(css(".wish-rent .track"), x_of(tab, rent), 10.0)
+  tab.point_at(css(".wish-rent .track"), place_of(tab, "Rent", rent).0, 10.0)
 }
 
 fn start_dragging(tab: BrowserTab, rent: Int) {
@@ -56,7 +49,7 @@ test "an old save opens as it was, and its bargain outlasts a drag below it and 
 test "a bargain doesn't return once the slider is let go below it, even far from the slider" {
   tab = open_old_save()
   start_dragging(tab, 1200)
-  tab.point_at("Rent", x_of(tab, 1200), 300.0)
+  tab.point_at("Rent", place_of(tab, "Rent", 1200).0, 300.0)
   tab.pointer_up()
   start_dragging(tab, 2000)
   tab.pointer_up()
@@ -114,10 +107,9 @@ test "a drag keeps what another tab does meanwhile" {
 test "a finger's drag is one change too, whether it's lifted or interrupted" {
   tab = open_old_save()
   tab.resize(390, 800)
-  tab.tap("Change or lock wishes")
-  wait(1s)
-  tab.finger_down("Rent", x_of(tab, 2100), 10.0)
-  for rent in [1200, 2000] { tab.finger_move("Rent", x_of(tab, rent), 10.0) }
+  open_drawer(tab)
+  tab.finger_down("Rent", place_of(tab, "Rent", 2100).0, 10.0)
+  for rent in [1200, 2000] { tab.finger_move("Rent", place_of(tab, "Rent", rent).0, 10.0) }
   if each(true, false) { tab.finger_up() } else { tab.cancel_touch() }
   expect deals(open_tab("/")) == ["Agreed: Pay $500 more"]
 }

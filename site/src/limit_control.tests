@@ -1,6 +1,8 @@
-import test_tabs { BrowserTab, css, open_blank_tab, open_tab }
+import test_tabs { css, open_tab }
 import ./limits { Limits }
-import ./reading { add_limit, bargains, deals, enter, gain, limits_shown, test_day, verdict, why }
+import ./opening { open_touch_screen, open_window }
+import ./reading { bargains, deals, gain, limits_shown, summary, test_day, verdict, why }
+import ./using { add_limit, enter, find_home }
 
 with test_tabs
 
@@ -26,7 +28,7 @@ test "limits hold the bargains, and outlast Accept, a reload and Undo" {
   tab.click("Undo")
   expect limits_shown(tab) == Limits { rent: 1650, commute: 35 }
   tab.resize(390, 800)
-  expect tab.texts(css(".summary li")).filter(it => it.contains("limit"))
+  expect summary(tab).filter(it => it.contains("limit"))
     == ["$1,500 limit $1,650", "25 min limit 35 min"]
 
   tab.resize(1400, 900)
@@ -40,8 +42,7 @@ test "a limit can bring up a bargain that wasn't listed, and a card says what's 
   expect gain(tab, sentence) is none
   add_limit(tab, :area, 800)
   expect bargains(tab)[0] == "Take 50 sq ft less"
-  tab.type("Find a listing", "325 Rowan Road")
-  tab.press("enter")
+  find_home(tab, "325 Rowan Road")
   expect tab.texts(css("#picked .short")) == ["800 sq ft (a concession)"]
 
   enter(tab, "Floor area limit in sq ft", "801")
@@ -76,8 +77,7 @@ test "a typed limit is kept on its wish's scale, and nonsense is turned down" {
 }
 
 test "an amount past the end of its scale is said to stop, if a limit or a wish is at that end" {
-  tab = open_tab("/")
-  tab.resize(1400, 900)
+  tab = open_window(1400, 900)
   add_limit(tab, :rent, 3700)
   enter(tab, "Rent in $/mo", "3700")
   expect verdict(tab) == "15 homes match." and why(tab) == ""
@@ -131,8 +131,7 @@ test "tabs share their limits, and one doesn't say that a wish stopped where it 
 }
 
 test "the wishes fit in 1400 by 900, and the last can still be reached once they have limits" {
-  tab = open_tab("/")
-  tab.resize(1400, 900)
+  tab = open_window(1400, 900)
   panel = tab.bounding_box(css(".wishes"))
   expect panel.y + panel.height <= 900.0
 
@@ -158,10 +157,7 @@ test "a limit's mark is at its amount on the wish's slider" {
 }
 
 test "a finger can add, change and remove a limit in a phone's drawer" {
-  tab = open_blank_tab()
-  tab.add_touch_screen()
-  tab.visit("/")
-  tab.resize(320, 740)
+  tab = open_touch_screen(width: 320, height: 740)
   tab.tap("Change or lock wishes")
   tab.tap("Add limit on bedrooms")
   slider = tab.bounding_box("Bedrooms limit")
@@ -175,8 +171,7 @@ test "a finger can add, change and remove a limit in a phone's drawer" {
 }
 
 test "on a small phone, saying why moves nothing, and closing the drawer keeps a typed limit" {
-  tab = open_tab("/")
-  tab.resize(320, 740)
+  tab = open_window(320, 740)
   tab.click("Change or lock wishes")
   tab.click("Add limit on rent")
   height = tab.bounding_box(css(".wish-rent")).height
@@ -190,5 +185,5 @@ test "on a small phone, saying why moves nothing, and closing the drawer keeps a
 
   tab.type("Rent limit in $/mo", "1650")
   tab.press("escape")
-  expect tab.texts(css(".summary li"))[0] == "$1,500 limit $1,650"
+  expect summary(tab)[0] == "$1,500 limit $1,650"
 }

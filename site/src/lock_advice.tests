@@ -1,6 +1,8 @@
 import test_tabs { BrowserTab, css, open_tab, wait }
 import ./listings { listings }
-import ./reading { add_limit, bargains, gain, limits_shown, test_day }
+import ./opening { open_tab_apart, put_behind, put_save, save_of }
+import ./reading { bargains, gain, limits_shown, test_day }
+import ./using { add_limit }
 
 with test_tabs
 
@@ -122,8 +124,8 @@ test "a limit on the moving date stays on its day, even once that has passed" {
 
 test "Stretch only brings the page up to date if another tab has changed its row" {
   set_time_limit(2m)
-  (other, tab) = (open_tab_with_four_limits(), open_tab("/", browser: "behind"))
-  tab.store(:local, "renter", other.stored(:local, "renter"))
+  (other, tab) = (open_tab_with_four_limits(), open_tab_apart())
+  put_save(tab, save_of(other))
   missed = each(0..7)
   match missed {
     0 => other.click("10 homes")  // This one leaves the row as it was.
@@ -135,11 +137,11 @@ test "Stretch only brings the page up to date if another tab has changed its row
     else => other.type("Workplace", "To the harbor")
   }
 
-  tab.store(:local, "renter", other.stored(:local, "renter"), is_heard: false)
+  put_behind(tab, other)
   tab.click("Stretch commute to 32 min")
   if missed == 0 { other.click("Stretch commute to 32 min") }
   expect (limits_shown(tab).commute == 32) == (missed == 0)
-  expect tab.stored(:local, "renter") == other.stored(:local, "renter")
+  expect save_of(tab) == save_of(other)
   expect advice_lines(tab) == advice_lines(other)
 }
 

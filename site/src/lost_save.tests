@@ -1,24 +1,19 @@
 // The page when there's a save that it can't use.
-import test_tabs { BrowserTab, open_tab, wait }
-import ./reading { add_limit, enter, verdict }
+import test_tabs { open_tab, wait }
+import ./opening { open_tab_on, put_save, save_of }
+import ./reading { verdict }
+import ./using { add_limit, enter }
 
 with test_tabs
 
 const line = "Your saved search couldn’t be read, so this is an example."
 
-fn open_tab_on(save: Str) -> BrowserTab {
-  tab = open_tab("/")
-  tab.store(:local, "renter", save)
-  tab.reload()
-  tab
-}
-
 test "a save that can't be read is mentioned until a bargain is accepted" {
   tab = open_tab("/")
   expect not tab.is_visible(line)
-  tab.store(:local, "renter", "junk")
+  put_save(tab, "junk")
   tab.reload()
-  expect tab.is_visible(line) and tab.stored(:local, "renter") == "junk"
+  expect tab.is_visible(line) and save_of(tab) == "junk"
   expect tab.attribute("A couple with a cat", "aria-pressed") == "true"
   tab.click("Accept: Take 50 sq ft less")
   expect not tab.is_visible(line)
@@ -29,7 +24,7 @@ test "a save that can't be read is mentioned until a bargain is accepted" {
 test "a save that's empty, cut short or turned down is mentioned, but not one that's accepted" {
   tab = open_tab("/")
   tab.click("Accept: Take 50 sq ft less")
-  saved = tab.stored(:local, "renter") else panic("nothing was saved")
+  saved = save_of(tab) else panic("nothing was saved")
   cases: List<(Text, Bool)> = [
     ("", true),
     (saved.first_bytes(40), true),
@@ -37,18 +32,18 @@ test "a save that's empty, cut short or turned down is mentioned, but not one th
     (saved.replace(`"area":800`, `"area":700`), false),
   ]
   for (save, is_lost) in cases {
-    tab.store(:local, "renter", save)
+    put_save(tab, save)
     tab.reload()
-    expect tab.is_visible(line) == is_lost and tab.stored(:local, "renter") == save
+    expect tab.is_visible(line) == is_lost and save_of(tab) == save
   }
 }
 
 test "a save with a wish past its limit is turned down" {
   tab = open_tab("/")
   add_limit(tab, :rent, 1650)
-  saved = tab.stored(:local, "renter") else panic("nothing was saved")
+  saved = save_of(tab) else panic("nothing was saved")
   for (limit, is_lost) in [("1500", false), ("1499", true)] {
-    tab.store(:local, "renter", saved.replace("1650", limit))
+    put_save(tab, saved.replace("1650", limit))
     tab.reload()
     expect tab.is_visible(line) == is_lost
   }
@@ -78,13 +73,13 @@ test "whatever changes nothing leaves the line and the save" {
   tab.click("5 homes")
   enter(tab, "Rent in $/mo", "1,500")
   wait(24h)
-  expect tab.is_visible(line) and tab.stored(:local, "renter") == "junk"
+  expect tab.is_visible(line) and save_of(tab) == "junk"
 }
 
 test "a tab that was open before the damage keeps its search, and doesn't call it an example" {
   tab = open_tab("/")
   tab.click("Accept: Take 50 sq ft less")
-  tab.store(:local, "renter", "junk")
+  put_save(tab, "junk")
   expect verdict(tab) == "1 home matches." and not tab.is_visible(line)
 }
 

@@ -1,5 +1,6 @@
 import test_tabs { becomes_true, css, open_tab }
 import ./listings { listings }
+import ./opening { open_window }
 import ./reading { matches, matches_on_every_page, test_day, verdict }
 
 with test_tabs
@@ -69,8 +70,7 @@ test "each order has every match once, from its first page to its last" {
 }
 
 test "matches that are below the bargains can be jumped to" {
-  tab = open_tab("/")
-  tab.resize(1440, 600)
+  tab = open_window(1440, 600)
   tab.type("Rent", "2000")
   expect tab.bounding_box(css("#matches")).y > 600.0
   tab.click("Jump to your matches ↓")

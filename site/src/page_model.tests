@@ -8,10 +8,12 @@ import ./home { Home, matching }
 import ./limits { Limits }
 import ./listings { listings }
 import ./offers { offers }
-import ./reading { deals, find_home, limits_shown, lock_button, locks, prospect, test_day, verdict }
+import ./opening { open_tab_apart, put_behind, put_save, save_of }
+import ./reading { deals, limits_shown, lock_button, locks, prospect, test_day, verdict }
 import ./renter { Goal }
 import ./scale { Scale }
 import ./terms { Terms, Wish }
+import ./using { find_home }
 import ./wording { amount_text, bargain_text, homes_text, ruled_out_text }
 
 with test_tabs
@@ -404,16 +406,16 @@ test "a tab that's behind does just what it showed, or else only catches up" {
     :accept(0), :undo, :lock(:rent), :lock(:commute), :lock(:pets), :slide(:rent, 1),
     :work_at(:harbor), :aim_for(3), :toggle_limit(:rent),
   ]
-  (other, tab) = (open_tab("/"), open_tab("/", browser: "behind"))
+  (other, tab) = (open_tab("/"), open_tab_apart())
   var shown = Model {}
   for _ in 0..2 { shown.take_step(other, :accept(0)) }
-  shown_text = other.stored(:local, "renter")
+  shown_text = save_of(other)
   var latest = copy shown
   latest.take_step(other, steps[each(0..9)])
 
   for step in steps {
-    tab.store(:local, "renter", shown_text)
-    tab.store(:local, "renter", other.stored(:local, "renter"), is_heard: false)
+    put_save(tab, shown_text)
+    put_behind(tab, other)
     shown.press(tab, step)
 
     var expected = copy latest

@@ -1,9 +1,9 @@
-import test_tabs { BrowserTab, css, open_blank_tab, open_tab, wait }
+import test_tabs { BrowserTab, css, open_tab, wait }
 import ./listings { listings }
-import ./reading {
-  add_limit, bargains, deals, enter, find_home, matches, prospect, test_day, verdict,
-}
+import ./opening { open_tab_apart, open_touch_screen, open_window, put_behind }
+import ./reading { bargains, deals, matches, prospect, summary, test_day, verdict }
 import ./terms { Wish }
+import ./using { add_limit, enter, find_home, pick }
 
 with test_tabs
 
@@ -22,14 +22,10 @@ fn expect_in_window(tab: BrowserTab, width: Int, height: Int) {
 
 test "a home that's picked on the map is bargained for in one press, and stays picked" {
   set_time_limit(2m)
-  tab = open_tab("/")
-  tab.resize(1400, 900)
+  tab = open_window(1400, 900)
   listed = bargains(tab)
   (place, map) = (listings(:city_hall, test_day)[439].place, tab.bounding_box(css("#map")))
-  tab.point_at(css("#map"), F64(place.x), F64(place.y))
-  tab.pointer_down()
-  tab.pointer_up()
-  wait(1s)
+  expect pick(tab, F64(place.x), F64(place.y)) == ["440 Garnet St"]
   expect prospect(tab) == offered("+1 home", "Pay $190 more")
   expect listed.size == 6 and bargains(tab) == listed
   expect tab.bounding_box(css("#map")) == map
@@ -96,16 +92,13 @@ test "a home's bargain follows the wishes and the workplace" {
 
 test "on a phone, a home's bargain is in view once it's found, and a tap accepts it" {
   set_time_limit(2m)
-  tab = open_blank_tab()
-  tab.add_touch_screen()
-  tab.visit("/")
-  tab.resize(390, 800)
+  tab = open_touch_screen()
   find_home(tab, "1 Willow Ave")
   expect prospect(tab) == offered("+14 homes", "Pay $670 more and move 6 weeks later")
   expect_in_window(tab, 390, 800)
 
   tab.tap(button)
-  expect tab.texts(css(".summary li"))
+  expect summary(tab)
     == ["$2,170", "2 bedrooms", "850 sq ft", "25 min", "Locked: Cats OK", "May 12"]
   expect verdict(tab) == "14 homes match."
 }
@@ -131,8 +124,7 @@ test "the pointer and the focus preview a home's bargain, for as long as it's on
 
 test "an open preview gives way to a home's bargain while that's pointed at, and then returns" {
   set_time_limit(2m)
-  tab = open_tab("/")
-  tab.resize(1400, 900)
+  tab = open_window(1400, 900)
   tab.click("Preview: Commute 19 minutes longer")
   find_home(tab, "369 Maple St")
   tab.hover(css("h1"))
@@ -166,7 +158,7 @@ test "a home has no bargain while a lock or a limit is in its way, and a line na
 
 test "a tab that's behind only catches up, if another has made its bargain out of date" {
   set_time_limit(2m)
-  (other, tab) = (open_tab("/"), open_tab("/", browser: "behind"))
+  (other, tab) = (open_tab("/"), open_tab_apart())
   for it in [other, tab] { find_home(it, "440 Garnet St") }
   match each(0..4) {
     0 => other.click("Lock rent")
@@ -175,7 +167,7 @@ test "a tab that's behind only catches up, if another has made its bargain out o
     else => other.type("Workplace", "To the university")
   }
 
-  tab.store(:local, "renter", other.stored(:local, "renter"), is_heard: false)
+  put_behind(tab, other)
   expect prospect(tab) != prospect(other)
   tab.click(button)
   expect deals(tab).is_empty() and wishes(tab) == wishes(other) and prospect(tab) == prospect(other)
@@ -183,8 +175,7 @@ test "a tab that's behind only catches up, if another has made its bargain out o
 
 test "a click doesn't accept a bargain that a typed amount has changed on the way" {
   set_time_limit(2m)
-  tab = open_tab("/")
-  tab.resize(1400, 900)
+  tab = open_window(1400, 900)
   find_home(tab, "440 Garnet St")
   tab.type("Commute in min", "44")
   expect prospect(tab) == offered("+1 home", "Pay $190 more")

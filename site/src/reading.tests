@@ -1,4 +1,4 @@
-// Helpers for the page tests.
+// Helpers that read what a tab shows.
 import test_tabs { BrowserTab, css }
 import ./limits { Limits }
 import ./terms { Wish }
@@ -13,23 +13,14 @@ pub fn bargains(tab: BrowserTab) -> List<Text> { tab.texts(css(".bargain .ask h3
 
 pub fn deals(tab: BrowserTab) -> List<Text> { tab.texts(css("#deals p")) }
 
+// The wishes and limits, as a narrow window shows them.
+pub fn summary(tab: BrowserTab) -> List<Text> { tab.texts(css(".summary li")) }
+
 pub fn locks(tab: BrowserTab) -> List<Wish> {
   Wish.all.filter(wish => tab.attribute(lock_button(wish), "aria-pressed") == "true")
 }
 
 pub fn lock_button(wish: Wish) -> Text { "Lock {wish.label.lower_ascii()}" }
-
-// Types an amount, and leaves its field so that it counts.
-pub fn enter(tab: BrowserTab, field: Str, typed: Str) {
-  tab.type(field, typed)
-  tab.press("tab")
-}
-
-// Adds a limit, and slides it to the amount.
-pub fn add_limit(tab: BrowserTab, wish: Wish, amount: Int) {
-  tab.click("Add limit on {wish.label.lower_ascii()}")
-  tab.type("{wish.label} limit", "{amount}")
-}
 
 // Where the slider of each limit is.
 pub fn limits_shown(tab: BrowserTab) -> Limits {
@@ -59,13 +50,16 @@ pub fn matches_on_every_page(tab: BrowserTab) -> List<Text> {
   addresses
 }
 
-pub fn find_home(tab: BrowserTab, address: Str) {
-  tab.type("Find a listing", address)
-  tab.press("enter")
-}
-
 // All that's under the picked home's card.
 pub fn prospect(tab: BrowserTab) -> Text { tab.texts(css("#picked .prospect")).join("") }
 
 // The line that says why a wish or a limit stopped.
 pub fn why(tab: BrowserTab) -> Text { tab.texts(css(".stopped")).join("") }
+
+// Where the middle of a slider's thumb, which is 16 pixels wide, is at this amount.
+pub fn place_of(tab: BrowserTab, slider: Str, amount: Int) -> (F64, F64) {
+  [low, high] = ["min", "max"].map(end => tab.attribute(slider, end)?.to_int() else panic("no end"))
+    else panic("two ends")
+  box = tab.bounding_box(slider)
+  (8.0 + (box.width - 16.0) * F64(amount - low) / F64(high - low), box.height / 2.0)
+}

@@ -1,11 +1,11 @@
 import random { Rng }
 import test_tabs { BrowserTab, css, open_tab, wait }
-import ./reading { add_limit, deals, enter, locks, test_day, verdict, why }
+import ./opening { open_tab_apart, open_touch_screen, put_save, save_of }
+import ./reading { deals, locks, place_of, summary, test_day, verdict, why }
 import ./scale { Scale }
 import ./terms { Wish }
-import ./touching {
-  make_room, open_drawer, open_touch_screen, place_of, summary, swipe, tap, touch_at,
-}
+import ./touching { open_drawer, swipe, tap, touch_at }
+import ./using { add_limit, enter, make_room }
 
 with test_tabs
 
@@ -188,7 +188,7 @@ fn open_every_slider(width: Int) -> BrowserTab {
 
 // What's saved, what's said and where each thumb is.
 fn everything(tab: BrowserTab) -> (Text?, Text, List<Text>) {
-  (tab.stored(:local, "renter"), tab.screen(), sliders.map(slider => tab.value(slider)))
+  (save_of(tab), tab.screen(), sliders.map(slider => tab.value(slider)))
 }
 
 test "a swipe that's more up or down than sideways scrolls and changes nothing, from any control" {
@@ -325,8 +325,8 @@ test "typing in any field and then moving any slider ends as if each had been fi
   hand = Hand.all[each(0..3)]
   var rng = random.new(u64(Int(hand)))
   tab = open_every_slider(390)
-  plain = open_tab("/", browser: "keys only")
-  plain.store(:local, "renter", tab.stored(:local, "renter"))
+  plain = open_tab_apart()
+  put_save(plain, save_of(tab))
   for (wish, unit) in typed_wishes {
     for typed_name in ["{wish.label}", "{wish.label} limit"] {
       other = Wish.all[rng.below(6)]
@@ -342,7 +342,7 @@ test "typing in any field and then moving any slider ends as if each had been fi
         tab.type("{typed_name} in {unit}", "{typed}")
         if rng.below(4) == 0 { tab.press("enter") }
         hand.set(tab, moved, slider, amount)
-        expect tab.stored(:local, "renter") == plain.stored(:local, "renter")
+        expect save_of(tab) == save_of(plain)
         for name in ["{wish.label}", "{wish.label} limit"] {
           expect tab.value(name) == plain.value(name)
           expect tab.value("{name} in {unit}") == tab.value(name)

@@ -1,5 +1,6 @@
 // The page as the days go by.
-import test_tabs { BrowserTab, css, open_blank_tab, open_tab, wait }
+import test_tabs { BrowserTab, css, open_tab, wait }
+import ./opening { open_tab_in }
 import ./reading { deals, matches, verdict }
 
 with test_tabs
@@ -21,13 +22,6 @@ test "a tab that was left open for three days promises the homes that are there 
   tab.show()
   promised = accept_last(tab)
   expect verdict(open_tab("/")) == "{promised} homes match."
-}
-
-fn open_tab_in(zone: Str) -> BrowserTab {
-  tab = open_blank_tab()
-  tab.set_time_zone(zone)
-  tab.visit("/")
-  tab
 }
 
 fn expect_same_after_reload(tab: BrowserTab) {

@@ -1,9 +1,9 @@
 import test_tabs { css, open_tab, wait }
-import ./reading { verdict }
+import ./opening { open_window }
+import ./reading { summary, verdict }
 
 test "on a phone, the wishes are changed in a drawer, and the page fits" with test_tabs {
-  tab = open_tab("/")
-  tab.resize(360, 740)
+  tab = open_window(360, 740)
   tab.click("Preview: Commute 19 minutes longer")
   expect not tab.overflows_horizontally(css("html"))
 
@@ -11,17 +11,16 @@ test "on a phone, the wishes are changed in a drawer, and the page fits" with te
   tab.type("Rent", "2000")
   tab.click("See 3 homes")
   expect verdict(tab) == "3 homes match."
-  expect tab.texts(css(".summary li"))
+  expect summary(tab)
     == ["$2,000", "2 bedrooms", "850 sq ft", "25 min", "Locked: Cats OK", "Mar 31"]
 }
 
 test "a rent that's typed in the drawer is kept when Escape closes it" with test_tabs {
-  tab = open_tab("/")
-  tab.resize(390, 800)
+  tab = open_window(390, 800)
   tab.click("Change or lock wishes")
   tab.type("Rent in $/mo", "1200")
   tab.press("escape")
-  expect tab.count(css("dialog")) == 0 and tab.texts(css(".summary li"))[0] == "$1,200"
+  expect tab.count(css("dialog")) == 0 and summary(tab)[0] == "$1,200"
 }
 
 type Exit = button | escape | swipe | tap_outside | turn_tablet
@@ -56,6 +55,6 @@ test "an amount that's been typed is kept, however its field goes away" with tes
     }
 
     wait(1s)
-    expect tab.count(css("dialog")) == 0 and tab.texts(css(".summary li")).has(shown)
+    expect tab.count(css("dialog")) == 0 and summary(tab).has(shown)
   }
 }

@@ -1,5 +1,6 @@
 import test_tabs { css, open_tab }
-import ./reading { deals, enter, lock_button, locks }
+import ./reading { deals, lock_button, locks }
+import ./using { enter }
 
 with test_tabs
 
@@ -39,8 +40,7 @@ test "a typed amount is kept on the scale, and nonsense is turned down" {
   for (typed, kept) in [
     ("1720", "1720"), ("lots", "1720"), ("", "1720"), ("99999999999", "3700"), ("-5", "600"),
   ] {
-    tab.type("Rent in $/mo", typed)
-    tab.press("tab")
+    enter(tab, "Rent in $/mo", typed)
     expect tab.value("Rent in $/mo") == kept and tab.value("Rent") == kept
   }
 }
