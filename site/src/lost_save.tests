@@ -1,7 +1,7 @@
 // The page when there's a save that it can't use.
 import test_tabs { open_tab, wait }
 import ./opening { open_tab_on, put_save, save_of }
-import ./reading { verdict }
+import ./reading { deals, verdict }
 import ./using { add_limit, enter }
 
 with test_tabs
@@ -35,6 +35,18 @@ test "a save that's empty, cut short or turned down is mentioned, but not one th
     put_save(tab, save)
     tab.reload()
     expect tab.is_visible(line) == is_lost and save_of(tab) == save
+  }
+}
+
+test "a saved search is turned down if Undo would loosen its locked wish" {
+  tab = open_tab("/")
+  tab.click("Accept: Take 50 sq ft less")
+  tab.click("Lock floor area")
+  saved = save_of(tab) else panic("nothing was saved")
+  for (area_before, agreed) in [(900, "Agreed: Take 100 sq ft less"), (700, "")] {
+    put_save(tab, saved.replace(`"area":850`, `"area":` + "{area_before}"))
+    tab.reload()
+    expect deals(tab).join("") == agreed
   }
 }
 
@@ -91,4 +103,13 @@ test "changes end the line and add up, even if they can't be saved" {
   tab.type("Rent", "1510")
   expect not tab.is_visible(line)
   expect (tab.value("Rent"), tab.value("Floor area")) == ("1510", "800")
+}
+
+test "the page works when what was saved is damaged, or nothing more can be saved" {
+  tab = open_tab("/")
+  put_save(tab, `{"search": 7}`)
+  tab.reload()
+  tab.set_storage_full(true)
+  tab.click("Accept: Take 50 sq ft less")
+  expect verdict(tab) == "1 home matches."
 }

@@ -1,9 +1,28 @@
 // The page as the days go by.
 import test_tabs { BrowserTab, css, open_tab, wait }
 import ./opening { open_tab_in }
-import ./reading { deals, matches, verdict }
+import ./reading { bargains, deals, matches, verdict }
 
 with test_tabs
+
+test "a locked moving date doesn't slip as the days go by" {
+  tab = open_tab("/")
+  tab.click("Lock moving date")
+  tab.close()
+  wait(24h * 40)
+  later = open_tab("/")
+  expect later.is_visible("Mar 31") and later.is_visible("has passed")
+  expect later.is_visible("Your locks rule out every home")
+  later.click("Unlock moving date")
+  expect bargains(later).size > 0 and bargains(later).all(sentence => sentence.ends_with("later"))
+}
+
+test "today is the renter's own day" {
+  tab = open_tab_in("Pacific/Honolulu")
+
+  // It's still February 28 there, and the first search is for 30 days on.
+  expect tab.texts(css(".wish-move_in .amount")) == ["Mar 30"]
+}
 
 // Returns how many homes should then match.
 fn accept_last(tab: BrowserTab) -> Int {
