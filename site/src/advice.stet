@@ -1,7 +1,7 @@
 // What each lock and limit costs, for a renter whom they leave too few homes.
 import ./home { Home, matching }
 import ./limits { Limits }
-import ./offers { within_reach }
+import ./offers { addable }
 import ./search { Search }
 import ./terms { Terms, Wish }
 
@@ -9,7 +9,7 @@ import ./terms { Terms, Wish }
 pub data Stretch { wish: Wish, to: i32, gain: Int }
 
 // How many homes would match if every unlocked wish were loosened as far as its limit allows.
-pub fn count_possible(homes: [Home], wishes: Terms, locks: [Wish], limits: Limits) -> Int {
+pub fn count_within_reach(homes: [Home], wishes: Terms, locks: [Wish], limits: Limits) -> Int {
   claim result == homes.count(home => {
     limits.allow(home.terms) and locks.all(wish => wishes.gap(home.terms, wish) <= 0)
   })
@@ -19,11 +19,12 @@ pub fn count_possible(homes: [Home], wishes: Terms, locks: [Wish], limits: Limit
 
 // How many homes unlocking the wish brings within reach. Its own limit still holds.
 pub fn unlocking_gain(homes: [Home], search: Search, wish: Wish) -> Int {
-  claim result == on_offer(homes, unlocked(search, wish)) - on_offer(homes, search)
+  claim result
+    == matching_or_addable(homes, unlocked(search, wish)) - matching_or_addable(homes, search)
 
   others = search.locks.filter(other => other != wish)
-  count_possible(homes, search.wishes, others, search.limits)
-    - count_possible(homes, search.wishes, search.locks, search.limits)
+  count_within_reach(homes, search.wishes, others, search.limits)
+    - count_within_reach(homes, search.wishes, search.locks, search.limits)
 }
 
 // The smallest stretch of this wish's limit alone that brings another home within reach.
@@ -31,13 +32,14 @@ pub fn smallest_stretch(homes: [Home], search: Search, wish: Wish) -> Stretch? {
   claim if result is some(stretch) {
     stretch.wish == wish
       and stretch.gain > 0
-      and on_offer(homes, limited(search, wish, stretch.to))
-        == on_offer(homes, search) + stretch.gain
+      and matching_or_addable(homes, limited(search, wish, stretch.to))
+        == matching_or_addable(homes, search) + stretch.gain
   }
 
   // No smaller stretch brings a home, and if there's no result, no stretch does.
   claim every amount: i32 {
-    if on_offer(homes, limited(search, wish, amount)) > on_offer(homes, search) {
+    if matching_or_addable(homes, limited(search, wish, amount))
+        > matching_or_addable(homes, search) {
       result is some(stretch) and not wish.is_looser(stretch.to, amount)
     }
   }
@@ -49,7 +51,8 @@ pub fn smallest_stretch(homes: [Home], search: Search, wish: Wish) -> Stretch? {
 
   beyond = homes.filter(home => is_only_past(home.terms, search, wish))
   prove every amount: i32 {
-    if on_offer(homes, limited(search, wish, amount)) > on_offer(homes, search) {
+    if matching_or_addable(homes, limited(search, wish, amount))
+        > matching_or_addable(homes, search) {
       any home in beyond { not wish.is_looser(home.terms.at(wish), amount) }
     }
   } by {
@@ -70,9 +73,9 @@ fn is_only_past(home: Terms, search: Search, wish: Wish) -> Bool {
 }
 
 // The homes that match, and those that the bargains are drawn from.
-spec fn on_offer(homes: [Home], search: Search) -> Int {
+spec fn matching_or_addable(homes: [Home], search: Search) -> Int {
   matching(homes, search.wishes).size
-    + within_reach(homes, search.wishes, search.locks, search.limits).size
+    + addable(homes, search.wishes, search.locks, search.limits).size
 }
 
 spec fn unlocked(search: Search, wish: Wish) -> Search {
@@ -89,7 +92,8 @@ spec fn limited(search: Search, wish: Wish, amount: i32) -> Search {
 
 // A looser limit adds just the homes that it alone kept out, and any other adds none.
 proof fn stretching_adds(homes: [Home], search: Search, wish: Wish, amount: i32) {
-  spec gain = on_offer(homes, limited(search, wish, amount)) - on_offer(homes, search)
+  spec gain =
+    matching_or_addable(homes, limited(search, wish, amount)) - matching_or_addable(homes, search)
   spec beyond = homes.filter(home => is_only_past(home.terms, search, wish))
   claim if search.limits.rule_out(wish, amount) {
     gain == beyond.count(home => not wish.is_looser(home.terms.at(wish), amount))

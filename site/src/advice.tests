@@ -1,7 +1,7 @@
 import ./samples { Nearby, homes_with, wanted }
 
 fn possible(homes: [Home], search: Search) -> Int {
-  count_possible(homes, search.wishes, search.locks, search.limits)
+  count_within_reach(homes, search.wishes, search.locks, search.limits)
 }
 
 // Moves the limit a unit at a time, until it's past every home.

@@ -1,5 +1,6 @@
 import icons { Icon }
 import widgets/dialog
+import ./advice_panel { AdvicePanel }
 import ./bargain_list { BargainList }
 import ./changes
 import ./city_map { CityMap }
@@ -7,8 +8,8 @@ import ./deal_list { DealList }
 import ./double_press { drop_stray_presses }
 import ./drag
 import ./example_picker { ExamplePicker }
+import ./limit_control
 import ./listings { home_count }
-import ./lock_advice { LockAdvice }
 import ./match_list { MatchList }
 import ./renter { Renter }
 import ./save
@@ -18,7 +19,6 @@ import ./terms { Wish }
 import ./verdict { Verdict }
 import ./wish_drawer { WishDrawer }
 import ./wish_panel { WishPanel }
-import ./limit_control
 
 // These claims cover every control, including any that's added later. None loosens a locked wish.
 claim before save.note_change(earlier, later) {
@@ -52,9 +52,9 @@ claim before save.note_change(earlier, later) {
 }
 
 // Each of those changes is only made by the controls that are meant for it.
-claim never uses Search.toggle_lock except [wish_panel.LockButton, lock_advice.UnlockButton]
+claim never uses Search.toggle_lock except [wish_panel.LockButton, advice_panel.UnlockButton]
 claim never uses Search.set except [slider.WishSlider, wish_panel.Amount, drag.as_if_let_go]
-claim never uses Search.set_limit except [limit_control.LimitControl, lock_advice.StretchButton]
+claim never uses Search.set_limit except [limit_control.LimitControl, advice_panel.StretchButton]
 claim never uses Search.accept except [bargain_list.AcceptButton]
 claim never uses Search.undo except [DealList]
 claim never uses Renter.set_workplace except [wish_panel.WorkplaceChoice]
@@ -84,7 +84,7 @@ view Page() {
       <WishDrawer/>
       <Verdict/>
       <DealList/>
-      <LockAdvice/>
+      <AdvicePanel/>
       <BargainList/>
       <MatchList/>
     </main>

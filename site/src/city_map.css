@@ -36,11 +36,11 @@ text {
 }
 
 .match, .ring { color: var(--have) }
-.offered, .stretched { color: var(--offer) }
+.offered, .previewed { color: var(--offer) }
 .work, .halo { color: var(--foreground) }
 
 circle.ring { fill: currentColor; fill-opacity: 0.07; stroke: currentColor; stroke-width: 2 }
-circle.stretched { fill: none; stroke-width: 3; stroke-dasharray: 8 7 }
+circle.previewed { fill: none; stroke-width: 3; stroke-dasharray: 8 7 }
 .pin, path.work { fill: currentColor; stroke: var(--card) }
 path.work { stroke-width: 2.5 }
 .halo { fill: none; stroke: currentColor; stroke-width: 3 }

@@ -98,7 +98,7 @@ view Commutes() {
   work = state.workplace
 
   if preview.bargain is some(offer) and offer.to.commute > offer.from.commute {
-    <circle class="ring stretched" cx={work.x} cy={work.y} r={commute_radius(offer.to.commute)}/>
+    <circle class="ring previewed" cx={work.x} cy={work.y} r={commute_radius(offer.to.commute)}/>
   }
   <circle class="ring" cx={work.x} cy={work.y} r={commute_radius(state.search.wishes.commute)}/>
   <path class="work" d="M{work.x} {work.y - 12}l12 12l-12 12l-12 -12z"/>

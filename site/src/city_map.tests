@@ -17,7 +17,7 @@ test "pointing at a bargain shows its home and its commute, and accepting it kee
 
   tab.hover("Accept: Pay $30 more and commute 5 minutes longer")
   expect center(tab, ".pin.offered") == "120,300"
-  expect tab.attribute(css(".stretched"), "r") == "200"
+  expect tab.attribute(css(".ring.previewed"), "r") == "200"
   tab.hover(css("h1"))
   expect tab.count(css(".pin")) == 0
 
@@ -220,7 +220,7 @@ test "the keyboard can show a listing that doesn't match" {
 
 // Where the map marks a home, a longer commute and the first home that a bargain adds.
 fn highlights(tab: BrowserTab) -> List<Text> {
-  [".halo", ".stretched", ":nth-child(1 of .pin.offered)"].map(
+  [".halo", ".ring.previewed", ":nth-child(1 of .pin.offered)"].map(
     circle => if tab.count(css(circle)) == 0 { "" } else { center(tab, circle) }
   )
 }

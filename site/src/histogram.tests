@@ -16,5 +16,5 @@ test "the bars count the homes that a wish allows, and those that a bargain woul
     expect tab.attribute(css(".wish-rooms .{layer}"), "d") == bars_path(shown, counts[2])
   }
 
-  expect tab.texts(css(".wish .stretch")) == ["→ 1 bedroom", "→ 580 sq ft"]
+  expect tab.texts(css(".wish .previewed")) == ["→ 1 bedroom", "→ 580 sq ft"]
 }

@@ -9,8 +9,9 @@ part proofs/offers
 
 const bargains_per_size = 3
 
-// The homes that don't match, but that some bargain could bring back.
-pub fn within_reach(homes: [Home], wishes: Terms, locks: [Wish], limits: Limits) -> List<Home> {
+// The homes that don't match, but that some bargain could add. With the matches, they're all the
+// homes within reach.
+pub fn addable(homes: [Home], wishes: Terms, locks: [Wish], limits: Limits) -> List<Home> {
   claim if limits.allow(wishes) {
     result.size + matching(homes, wishes).size == homes.count(
       home => limits.allow(home.terms) and locks.all(wish => wishes.gap(home.terms, wish) <= 0)
@@ -41,13 +42,12 @@ pub fn offers(
   // Nobody is left without an offer, unless they have enough homes, or their locks and limits allow
   // no more.
   claim result.is_empty()
-    == (matching(homes, wishes).size >= goal
-      or within_reach(homes, wishes, locks, limits).is_empty())
+    == (matching(homes, wishes).size >= goal or addable(homes, wishes, locks, limits).is_empty())
 
   // The first is the smallest concession that adds a home. Another, or the same one, is the
   // smallest that reaches the goal, or gets as near as the locks and limits allow.
   spec now = matching(homes, wishes).size
-  spec target = min(goal, now + within_reach(homes, wishes, locks, limits).size)
+  spec target = min(goal, now + addable(homes, wishes, locks, limits).size)
   claim result.is_empty() or is_smallest(result[0], homes, locks, limits, now + 1)
   claim result.is_empty()
     or any offer in result { is_smallest(offer, homes, locks, limits, target) }
@@ -57,11 +57,11 @@ pub fn offers(
 
   missing = goal - matching(homes, wishes).size
   if missing <= 0 { return [] }
-  reachable = within_reach(homes, wishes, locks, limits)
-  nearest = reachable.min_by(home => strain(wishes, home.terms)) else return []
+  candidates = addable(homes, wishes, locks, limits)
+  nearest = candidates.min_by(home => strain(wishes, home.terms)) else return []
 
   var listed: List<Bargain> = [Bargain.within(wishes.loosened_for(nearest.terms), wishes, homes)]
-  proposed = proposals(reachable.map(home => home.terms), wishes, locks, missing)
+  proposed = proposals(candidates.map(home => home.terms), wishes, locks, missing)
   for at, bounds in proposed {
     invariant every offer in listed { is_fair(offer, homes, wishes, locks, limits) }
     invariant every done in proposed[..at] {
@@ -87,7 +87,7 @@ pub fn offers(
     wishes,
     locks,
     limits,
-    min(missing, reachable.size),
+    min(missing, candidates.size),
   )
   sort_gentlest_first(edit listed, wishes)
   prove every offer in listed { is_fair(offer, homes, wishes, locks, limits) }

@@ -104,7 +104,7 @@ test "on a phone, a home's bargain is in view once it's found, and a tap accepts
 }
 
 fn previewed(tab: BrowserTab) -> (Int, List<Text>) {
-  (tab.count(css(".pin.offered")), tab.texts(css(".wish .stretch")))
+  (tab.count(css(".pin.offered")), tab.texts(css(".wish .previewed")))
 }
 
 test "the pointer and the focus preview a home's bargain, for as long as it's on offer" {

@@ -1,5 +1,5 @@
 import json { Json }
-import ./advice { count_possible }
+import ./advice { count_within_reach }
 import ./bargain { Bargain }
 import ./city { Workplace }
 import ./home { Home }
@@ -30,7 +30,7 @@ pub fn Renter.bargains(self, homes: [Home]) -> List<Bargain> {
 
 // How many of the homes their locks and limits leave, if that's fewer than they'd like.
 pub fn Renter.too_few_left(self, homes: [Home]) -> Int? {
-  possible = count_possible(homes, @search.wishes, @search.locks, @search.limits)
+  possible = count_within_reach(homes, @search.wishes, @search.locks, @search.limits)
   if possible < @goal { possible } else { none }
 }
 

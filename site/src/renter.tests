@@ -1,6 +1,6 @@
 import ./home { matching }
 import ./listings { listings, relisting_days }
-import ./offers { within_reach }
+import ./offers { addable }
 
 test "on any day, each example has too few homes and something to bargain for" {
   set_time_limit(2m)
@@ -9,7 +9,6 @@ test "on any day, each example has too few homes and something to bargain for" {
     renter = example.renter(i32(day))
     (homes, wishes) = (listings(renter.workplace, i32(day)), renter.search.wishes)
     expect matching(homes, wishes).size < renter.goal
-    expect within_reach(homes, wishes, renter.search.locks, renter.search.limits).size
-      >= renter.goal
+    expect addable(homes, wishes, renter.search.locks, renter.search.limits).size >= renter.goal
   }
 }

@@ -1,11 +1,11 @@
 import ./samples { wanted }
 
-test "a home that's exactly at every limit is admitted" {
+test "a home that's exactly at every wish is admitted" {
   expect wanted.admits(wanted)
   expect wanted.unmet_by(wanted).is_empty()
 }
 
-test "one step past any limit rules a home out, and one step inside doesn't" {
+test "one step past any wish rules a home out, and one step inside doesn't" {
   steps: List<(Wish, i32, i32)> = [
     (:rent, 1501, 1499), (:rooms, 1, 3), (:area, 699, 701),
     (:commute, 31, 29), (:pets, 0, 2), (:move_in, 101, 99),

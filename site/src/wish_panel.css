@@ -16,7 +16,7 @@ header p { font-size: 0.85rem }
 .top { display: flex; align-items: center; gap: 0.5rem }
 .name { flex: 1; display: grid; font-weight: 600; line-height: 1.15 }
 small { color: var(--muted-foreground); font-size: 0.75rem; font-weight: 400 }
-.stretch, .passed { color: var(--offer); font-weight: 700; white-space: nowrap }
+.previewed, .passed { color: var(--offer); font-weight: 700; white-space: nowrap }
 
 .lock { color: var(--muted-foreground) }
 .lock[aria-pressed="true"] { background: var(--primary); color: var(--primary-foreground) }

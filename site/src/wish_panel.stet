@@ -32,7 +32,7 @@ view WishControl(wish: Wish) {
       <span class="name">
         {wish.label}
         if preview.bargain is some(offer) and offer.concessions().has(wish) {
-          <small class="stretch">"→ {amount_text(wish, offer.to.at(wish), today.day)}"</small>
+          <small class="previewed">"→ {amount_text(wish, offer.to.at(wish), today.day)}"</small>
         } else if wish == :move_in and state.has_date_passed {
           <small class="passed">"has passed"</small>
         } else {

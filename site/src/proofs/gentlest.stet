@@ -1,7 +1,7 @@
 // Why each shortcut in the hunt is safe.
 part of gentlest
 
-// Limits that spare the held wishes lose nothing if the homes out of reach are dropped.
+// Bounds that spare the held wishes lose nothing if the homes out of reach are dropped.
 proof fn admits_only_reachable(bounds: Terms, wishes: Terms, homes: [Terms], held: [Wish]) {
   require spares(bounds, wishes, held)
   claim admitted(homes.filter(home => wishes.can_reach(home, held)), bounds)

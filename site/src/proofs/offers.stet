@@ -1,12 +1,12 @@
 // Why the listed bargains are the smallest, and why none of them undercuts another.
 part of offers
 
-spec fn reachable_terms(homes: [Home], wishes: Terms, locks: [Wish], limits: Limits) -> [Terms] {
-  within_reach(homes, wishes, locks, limits).map(home => home.terms)
+spec fn addable_terms(homes: [Home], wishes: Terms, locks: [Wish], limits: Limits) -> [Terms] {
+  addable(homes, wishes, locks, limits).map(home => home.terms)
 }
 
-// Every home that some bounds add is within reach, if they respect the locks and limits.
-proof fn adds_only_reachable(
+// Every home that some bounds add is addable, if they respect the locks and limits.
+proof fn adds_only_addable(
   bounds: Terms,
   homes: [Home],
   wishes: Terms,
@@ -15,11 +15,10 @@ proof fn adds_only_reachable(
 ) {
   require bounds.admits(wishes) and spares(bounds, wishes, locks) and limits.allow(bounds)
   claim matching(homes, bounds).size
-    == matching(homes, wishes).size
-      + admitted(reachable_terms(homes, wishes, locks, limits), bounds)
+    == matching(homes, wishes).size + admitted(addable_terms(homes, wishes, locks, limits), bounds)
 
   if homes.size > 0 {
-    adds_only_reachable(bounds, homes[..homes.size - 1], wishes, locks, limits)
+    adds_only_addable(bounds, homes[..homes.size - 1], wishes, locks, limits)
   }
 }
 
@@ -77,19 +76,19 @@ proof fn gentlest_is_listed(
   limits: Limits,
   count: Int,
 ) {
-  spec reachable = reachable_terms(homes, wishes, locks, limits)
+  spec candidates = addable_terms(homes, wishes, locks, limits)
 
   require count >= 1 and limits.allow(wishes) and every offer in listed { offer.from == wishes }
-  require any bounds in proposed { is_gentlest(bounds, wishes, reachable, locks, count) }
+  require any bounds in proposed { is_gentlest(bounds, wishes, candidates, locks, count) }
   require every bounds in proposed { is_covered(bounds, listed, homes, wishes, locks, limits) }
 
   claim any offer in listed {
     is_smallest(offer, homes, locks, limits, matching(homes, wishes).size + count)
   }
 
-  if proposed.first_where(it => is_gentlest(it, wishes, reachable, locks, count)) is some(bounds) {
-    gentlest_is_within_limits(bounds, wishes, reachable, locks, limits, count)
-    adds_only_reachable(bounds, homes, wishes, locks, limits)
+  if proposed.first_where(it => is_gentlest(it, wishes, candidates, locks, count)) is some(bounds) {
+    gentlest_is_within_limits(bounds, wishes, candidates, locks, limits, count)
+    adds_only_addable(bounds, homes, wishes, locks, limits)
     if listed.first_where(
       it => bounds.admits(it.to) and matching(homes, it.to).size == matching(homes, bounds).size
     ) is some(offer) {
@@ -111,7 +110,7 @@ proof fn gentlest_is_smallest(
   require is_gentlest(
     bounds,
     offer.from,
-    reachable_terms(homes, offer.from, locks, limits),
+    addable_terms(homes, offer.from, locks, limits),
     locks,
     count,
   )
@@ -124,10 +123,10 @@ proof fn gentlest_is_smallest(
         and spares(rival, offer.from, locks)
         and limits.allow(rival)
         and matching(homes, rival).size >= total {
-      is_way(rival, offer.from, reachable_terms(homes, offer.from, locks, limits), locks, count)
+      is_way(rival, offer.from, addable_terms(homes, offer.from, locks, limits), locks, count)
     }
   } by {
-    adds_only_reachable(rival, homes, offer.from, locks, limits)
+    adds_only_addable(rival, homes, offer.from, locks, limits)
   }
 }
 

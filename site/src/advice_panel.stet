@@ -10,7 +10,7 @@ import ./wording { amount_text, homes_text }
 
 // Says so when no bargain can reach the goal, and what each lock and limit costs. Unlocking and
 // stretching are left to the renter.
-pub view LockAdvice() {
+pub view AdvicePanel() {
   live has_locks = not state.search.locks.is_empty()
   live has_limits = state.search.limits != Limits {}
 
