@@ -1,6 +1,5 @@
 // What each lock and limit costs, for a renter whom they leave too few homes.
 import ./home { Home, matching }
-import ./limits { Limits }
 import ./offers { addable }
 import ./search { Search }
 import ./terms { Terms, Wish }
@@ -9,12 +8,15 @@ import ./terms { Terms, Wish }
 pub data Stretch { wish: Wish, to: i32, gain: Int }
 
 // How many homes would match if every unlocked wish were loosened as far as its limit allows.
-pub fn count_within_reach(homes: [Home], wishes: Terms, locks: [Wish], limits: Limits) -> Int {
+pub fn count_within_reach(homes: [Home], search: Search) -> Int {
   claim result == homes.count(home => {
-    limits.allow(home.terms) and locks.all(wish => wishes.gap(home.terms, wish) <= 0)
+    search.limits.allow(home.terms)
+      and search.locks.all(wish => search.wishes.gap(home.terms, wish) <= 0)
   })
 
-  homes.count(home => wishes.can_reach(home.terms, locks) and limits.allow(home.terms))
+  homes.count(
+    home => search.wishes.can_reach(home.terms, search.locks) and search.limits.allow(home.terms)
+  )
 }
 
 // How many homes unlocking the wish brings within reach. Its own limit still holds.
@@ -22,9 +24,12 @@ pub fn unlocking_gain(homes: [Home], search: Search, wish: Wish) -> Int {
   claim result
     == matching_or_addable(homes, unlocked(search, wish)) - matching_or_addable(homes, search)
 
+  // This can't try the unlocking on a copy, since app.stet lets only a control call toggle_lock.
   others = search.locks.filter(other => other != wish)
-  count_within_reach(homes, search.wishes, others, search.limits)
-    - count_within_reach(homes, search.wishes, search.locks, search.limits)
+  once_unlocked = homes.count(
+    home => search.wishes.can_reach(home.terms, others) and search.limits.allow(home.terms)
+  )
+  once_unlocked - count_within_reach(homes, search)
 }
 
 // The smallest stretch of this wish's limit alone that brings another home within reach.
@@ -74,8 +79,7 @@ fn is_only_past(home: Terms, search: Search, wish: Wish) -> Bool {
 
 // The homes that match, and those that the bargains are drawn from.
 spec fn matching_or_addable(homes: [Home], search: Search) -> Int {
-  matching(homes, search.wishes).size
-    + addable(homes, search.wishes, search.locks, search.limits).size
+  matching(homes, search.wishes).size + addable(homes, search).size
 }
 
 spec fn unlocked(search: Search, wish: Wish) -> Search {

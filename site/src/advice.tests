@@ -1,16 +1,12 @@
 import ./samples { Nearby, homes_with, wanted }
 
-fn possible(homes: [Home], search: Search) -> Int {
-  count_within_reach(homes, search.wishes, search.locks, search.limits)
-}
-
 // Moves the limit a unit at a time, until it's past every home.
 fn first_stretch_that_helps(homes: [Home], search: Search, wish: Wish) -> Stretch? {
   var to = try search.limits.at(wish), stretched = copy search
   for _ in 0..200 {
     to += if wish is :rooms | :area | :pets { -1 } else { 1 }
     stretched.set_limit(wish, to)
-    gain = possible(homes, stretched) - possible(homes, search)
+    gain = count_within_reach(homes, stretched) - count_within_reach(homes, search)
     if gain > 0 { return Stretch { wish, to, gain } }
   }
 
@@ -30,7 +26,7 @@ test "the advice agrees with trying each stretch and each unlocking" (
   expect smallest_stretch(homes, search, wish) == first_stretch_that_helps(homes, search, wish)
 
   locked = lock else return
-  promised = possible(homes, search) + unlocking_gain(homes, search, locked)
+  promised = count_within_reach(homes, search) + unlocking_gain(homes, search, locked)
   search.toggle_lock(locked)
-  expect possible(homes, search) == promised
+  expect count_within_reach(homes, search) == promised
 }

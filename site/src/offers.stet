@@ -2,7 +2,7 @@
 import ./bargain { Bargain, is_honest, is_tight }
 import ./gentlest { admitted, alternatives, is_gentlest, is_way, spares, strain }
 import ./home { Home, matching }
-import ./limits { Limits }
+import ./search { Search, accepted }
 import ./terms { Terms, Wish }
 
 part proofs/offers
@@ -11,89 +11,82 @@ const bargains_per_size = 3
 
 // The homes that don't match, but that some bargain could add. With the matches, they're all the
 // homes within reach.
-pub fn addable(homes: [Home], wishes: Terms, locks: [Wish], limits: Limits) -> List<Home> {
-  claim if limits.allow(wishes) {
-    result.size + matching(homes, wishes).size == homes.count(
-      home => limits.allow(home.terms) and locks.all(wish => wishes.gap(home.terms, wish) <= 0)
-    )
-  }
+pub fn addable(homes: [Home], search: Search) -> List<Home> {
+  claim result.size + matching(homes, search.wishes).size == homes.count(home => {
+    search.limits.allow(home.terms)
+      and search.locks.all(wish => search.wishes.gap(home.terms, wish) <= 0)
+  })
 
   homes.filter(
-    home => not wishes.admits(home.terms)
-      and wishes.can_reach(home.terms, locks)
-      and limits.allow(home.terms)
+    home => not search.wishes.admits(home.terms)
+      and search.wishes.can_reach(home.terms, search.locks)
+      and search.limits.allow(home.terms)
   )
 }
 
 // The bargains for someone who'd like `goal` homes to choose from, gentlest first.
-pub fn offers(
-  homes: [Home],
-  wishes: Terms,
-  locks: [Wish],
-  limits: Limits,
-  goal: Size,
-) -> List<Bargain> {
-  proved require limits.allow(wishes)
-  claim every offer in result { is_fair(offer, homes, wishes, locks, limits) }
+pub fn offers(homes: [Home], search: Search, goal: Size) -> List<Bargain> {
+  claim every offer in result { is_fair(offer, homes, search) }
   claim every offer in result {
     every other in result { not undercuts(other, offer) }
   }
 
   // Nobody is left without an offer, unless they have enough homes, or their locks and limits allow
   // no more.
-  claim result.is_empty()
-    == (matching(homes, wishes).size >= goal or addable(homes, wishes, locks, limits).is_empty())
+  spec now = matching(homes, search.wishes).size
+  claim result.is_empty() == (now >= goal or addable(homes, search).is_empty())
 
   // The first is the smallest concession that adds a home. Another, or the same one, is the
   // smallest that reaches the goal, or gets as near as the locks and limits allow.
-  spec now = matching(homes, wishes).size
-  spec target = min(goal, now + addable(homes, wishes, locks, limits).size)
-  claim result.is_empty() or is_smallest(result[0], homes, locks, limits, now + 1)
-  claim result.is_empty()
-    or any offer in result { is_smallest(offer, homes, locks, limits, target) }
+  spec target = min(goal, now + addable(homes, search).size)
+  claim result.is_empty() or is_smallest(result[0], homes, search, now + 1)
+  claim result.is_empty() or any offer in result { is_smallest(offer, homes, search, target) }
 
   // The list is short and in order, and has no bargain twice.
-  claim result.size <= 7 and is_gentlest_first(result, wishes) and are_distinct(result)
+  claim result.size <= 7 and is_gentlest_first(result, search.wishes) and are_distinct(result)
 
+  wishes = search.wishes
   missing = goal - matching(homes, wishes).size
   if missing <= 0 { return [] }
-  candidates = addable(homes, wishes, locks, limits)
+  candidates = addable(homes, search)
   nearest = candidates.min_by(home => strain(wishes, home.terms)) else return []
 
   var listed: List<Bargain> = [Bargain.within(wishes.loosened_for(nearest.terms), wishes, homes)]
-  proposed = proposals(candidates.map(home => home.terms), wishes, locks, missing)
+  proposed = proposals(candidates.map(home => home.terms), wishes, search.locks, missing)
   for at, bounds in proposed {
-    invariant every offer in listed { is_fair(offer, homes, wishes, locks, limits) }
-    invariant every done in proposed[..at] {
-      is_covered(done, listed, homes, wishes, locks, limits)
-    }
+    invariant every offer in listed { is_fair(offer, homes, search) }
+    invariant every done in proposed[..at] { is_covered(done, listed, homes, search) }
 
     // Each proposal adds one new bargain at most.
     invariant 1 <= listed.size <= at + 1 and are_distinct(listed)
 
-    if not bounds.admits(wishes) or not wishes.can_reach(bounds, locks) { continue }
-    if not limits.allow(bounds) { continue }
+    if not bounds.admits(wishes) or not wishes.can_reach(bounds, search.locks) { continue }
+    if not search.limits.allow(bounds) { continue }
     offer = Bargain.within(bounds, wishes, homes)
     if not offer.added.is_empty() and listed.all(other => other.to != offer.to) {
       listed.push(offer)
     }
   }
 
-  proof gentlest_is_listed(proposed, listed, homes, wishes, locks, limits, 1)
-  proof gentlest_is_listed(
-    proposed,
-    listed,
-    homes,
-    wishes,
-    locks,
-    limits,
-    min(missing, candidates.size),
-  )
+  proof gentlest_is_listed(proposed, listed, homes, search, 1)
+  proof gentlest_is_listed(proposed, listed, homes, search, min(missing, candidates.size))
   sort_gentlest_first(edit listed, wishes)
-  prove every offer in listed { is_fair(offer, homes, wishes, locks, limits) }
-  proof first_is_smallest(listed, homes, wishes, locks, limits)
-  proof none_is_undercut(listed, homes, wishes, locks, limits)
+  prove every offer in listed { is_fair(offer, homes, search) }
+  proof first_is_smallest(listed, homes, search)
+  proof none_is_undercut(listed, homes, search)
   listed
+}
+
+// Any bargain that `offers` lists can be accepted. It then yields exactly the number of homes that
+// it promised, which are those that it previewed and those that matched before.
+pub proof fn keeps_its_promise(search: Search, offer: Bargain, homes: [Home]) {
+  require is_fair(offer, homes, search)
+
+  spec wishes = accepted(search, offer).wishes
+  claim matching(homes, wishes).size == matching(homes, search.wishes).size + offer.added.size
+  claim every home in homes {
+    wishes.admits(home.terms) == (search.wishes.admits(home.terms) or offer.added.has(home))
+  }
 }
 
 fn sort_gentlest_first(edit listed: List<Bargain>, wishes: Terms) {
@@ -119,38 +112,30 @@ fn proposals(homes: [Terms], wishes: Terms, locks: [Wish], missing: Int) -> List
     + alternatives(wishes, homes, locks, min(missing, homes.size), bargains_per_size)
 }
 
-pub spec fn is_fair(
-  offer: Bargain,
-  homes: [Home],
-  wishes: Terms,
-  locks: [Wish],
-  limits: Limits,
-) -> Bool {
-  offer.from == wishes
+pub spec fn is_fair(offer: Bargain, homes: [Home], search: Search) -> Bool {
+  offer.from == search.wishes
     and offer.added.size > 0
     and is_honest(offer, homes)
     and is_tight(offer)
-    and limits.allow(offer.to)
-    and every wish in locks { offer.to.at(wish) == wishes.at(wish) }
+    and search.limits.allow(offer.to)
+    and every wish in search.locks { offer.to.at(wish) == search.wishes.at(wish) }
 }
 
-// The offer leaves `total` homes or more. No other way to loosen the unlocked wishes within their
-// limits, listed or not, does that with less strain.
-spec fn is_smallest(
-  offer: Bargain,
-  homes: [Home],
-  locks: [Wish],
-  limits: Limits,
-  total: Int,
-) -> Bool {
+// The bounds loosen only the unlocked wishes, and only within their limits.
+spec fn is_allowed(bounds: Terms, search: Search) -> Bool {
+  bounds.admits(search.wishes)
+    and spares(bounds, search.wishes, search.locks)
+    and search.limits.allow(bounds)
+}
+
+// The offer leaves `total` homes or more. No other way that's allowed, listed or not, does that
+// with less strain.
+spec fn is_smallest(offer: Bargain, homes: [Home], search: Search, total: Int) -> Bool {
   opaque
 
   matching(homes, offer.to).size >= total and every rival: Terms {
-    if rival.admits(offer.from)
-        and spares(rival, offer.from, locks)
-        and limits.allow(rival)
-        and matching(homes, rival).size >= total {
-      strain(offer.from, offer.to) <= strain(offer.from, rival)
+    if is_allowed(rival, search) and matching(homes, rival).size >= total {
+      strain(search.wishes, offer.to) <= strain(search.wishes, rival)
     }
   }
 }

@@ -1,8 +1,9 @@
 import random
 import ./city { Workplace }
+import ./limits { Limits }
 import ./listings { listings }
 import ./renter { Example, Goal }
-import ./samples { Nearby, homes_with, ids, wanted }
+import ./samples { Nearby, homes_with, ids, search_with, wanted }
 import ./scale { Scale }
 
 const street = homes_with([
@@ -14,33 +15,36 @@ const street = homes_with([
 ])
 
 test "the smallest steps and the ways to the goal are listed together, gentlest first" {
-  listed = offers(street, wanted, [], Limits {}, 2)
+  listed = offers(street, Search(wanted, []), 2)
   expect listed.map(offer => ids(offer.added)) == [[1], [2], [0, 1], [3, 4]]
   expect listed[2].to == Terms { ..wanted, rent: 1540, move_in: 107 }
 }
 
 test "if the locks put the goal out of reach, one bargain brings back all that they allow" {
-  listed = offers(street, wanted, [:rent], Limits {}, 20)
+  listed = offers(street, Search(wanted, [:rent]), 20)
   expect listed.map(offer => ids(offer.added)) == [[2], [3, 4], [2, 3, 4]]
 }
 
 test "a bargain may reach a limit, but never passes it" {
-  expect offers(street, wanted, [], Limits { rent: 1540 }, 2).map(offer => ids(offer.added))
+  expect offers(street, search_with(wanted, [], Limits { rent: 1540 }), 2)
+      .map(offer => ids(offer.added))
     == [[1], [2], [0, 1], [3, 4]]
-  expect offers(street, wanted, [], Limits { rent: 1539 }, 2).map(offer => ids(offer.added))
+  expect offers(street, search_with(wanted, [], Limits { rent: 1539 }), 2)
+      .map(offer => ids(offer.added))
     == [[1], [2], [1, 2], [3, 4]]
-  expect offers(street, wanted, [:rooms], Limits { rent: 1519, commute: 37 }, 2).is_empty()
+  expect offers(street, search_with(wanted, [:rooms], Limits { rent: 1519, commute: 37 }), 2)
+    .is_empty()
 }
 
 test "nothing is offered with enough homes, no homes or every wish locked" {
-  expect offers(street, Terms { ..wanted, rooms: 1 }, [], Limits {}, 2).is_empty()
-  expect offers([], wanted, [], Limits {}, 5).is_empty()
-  expect offers(street, wanted, Wish.all, Limits {}, 5).is_empty()
+  expect offers(street, Search(Terms { ..wanted, rooms: 1 }, []), 2).is_empty()
+  expect offers([], Search(wanted, []), 5).is_empty()
+  expect offers(street, Search(wanted, Wish.all), 5).is_empty()
 }
 
 test "asking one unit less on any wish loses a home" (nearby: List<Nearby>, locks: List<Wish>) {
   homes = homes_with(nearby.map(it => it.terms()))
-  listed = offers(homes, wanted, locks, Limits {}, 5)
+  listed = offers(homes, Search(wanted, locks), 5)
   for offer in listed {
     expect listed.count(other => other.added == offer.added) == 1
     for wish in offer.concessions() {
@@ -93,7 +97,7 @@ fn expect_no_better_way(
   goal: Goal,
   limits: Limits = Limits {},
 ) {
-  listed = offers(homes, wishes, locks, limits, goal)
+  listed = offers(homes, search_with(wishes, locks, limits), goal)
   expect listed.all(offer => is_within(offer.to, limits))
   market = homes
     .filter(home => is_within(home.terms, limits))

@@ -11,6 +11,7 @@ import ./offers { offers }
 import ./opening { open_tab_apart, put_behind, put_save, save_of }
 import ./reading { deals, limits_shown, lock_button, locks, prospect, test_day, verdict }
 import ./renter { Goal }
+import ./samples { search_with }
 import ./scale { Scale }
 import ./terms { Terms, Wish }
 import ./using { find_home }
@@ -55,7 +56,7 @@ data Model {
 }
 
 fn Model.offers(self) -> List<Bargain> {
-  offers(listings(@workplace, test_day), @wishes, @locks, @limits, @goal)
+  offers(listings(@workplace, test_day), search_with(@wishes, @locks, @limits), @goal)
 }
 
 fn Model.chosen_offer(self, choice: u8) -> Bargain? {

@@ -15,16 +15,14 @@ pub fn prospect_of(home: Home, homes: [Home], search: Search) -> Prospect {
   // The bargain keeps the rules of a listed one. It moves each wish that the home falls short of to
   // the home's own amount, and no other.
   claim if result is :on_offer(offer) {
-    is_fair(offer, homes, search.wishes, search.locks, search.limits)
-      and offer.added.has(home)
-      and every wish: Wish {
-        offer.to.at(wish)
-          == if search.wishes.gap(home.terms, wish) > 0 {
-            home.terms.at(wish)
-          } else {
-            search.wishes.at(wish)
-          }
-      }
+    is_fair(offer, homes, search) and offer.added.has(home) and every wish: Wish {
+      offer.to.at(wish)
+        == if search.wishes.gap(home.terms, wish) > 0 {
+          home.terms.at(wish)
+        } else {
+          search.wishes.at(wish)
+        }
+    }
   }
 
   // Only a lock or a limit stands in the way of a bargain, and each one that does is named.

@@ -24,13 +24,11 @@ pub fn Renter.agrees_on(self, wish: Wish, other: Renter) -> Bool {
     and (wish != :commute or @workplace == other.workplace)
 }
 
-pub fn Renter.bargains(self, homes: [Home]) -> List<Bargain> {
-  offers(homes, @search.wishes, @search.locks, @search.limits, @goal)
-}
+pub fn Renter.bargains(self, homes: [Home]) -> List<Bargain> { offers(homes, @search, @goal) }
 
 // How many of the homes their locks and limits leave, if that's fewer than they'd like.
 pub fn Renter.too_few_left(self, homes: [Home]) -> Int? {
-  possible = count_within_reach(homes, @search.wishes, @search.locks, @search.limits)
+  possible = count_within_reach(homes, @search)
   if possible < @goal { possible } else { none }
 }
 

@@ -9,6 +9,6 @@ test "on any day, each example has too few homes and something to bargain for" {
     renter = example.renter(i32(day))
     (homes, wishes) = (listings(renter.workplace, i32(day)), renter.search.wishes)
     expect matching(homes, wishes).size < renter.goal
-    expect addable(homes, wishes, renter.search.locks, renter.search.limits).size >= renter.goal
+    expect addable(homes, renter.search).size >= renter.goal
   }
 }

@@ -1,6 +1,7 @@
 // Wishes and homes that several tests share.
 import ./home { Home }
 import ./limits { Limits }
+import ./search { Search }
 import ./terms { Terms, Wish }
 
 pub const wanted = Terms { rent: 1500, rooms: 2, area: 700, commute: 30, pets: 1, move_in: 100 }
@@ -35,4 +36,14 @@ pub fn Nearby.limits_on(self, limited: [Wish]) -> Limits {
   }
 
   limits
+}
+
+pub fn search_with(wishes: Terms, locks: [Wish], limits: Limits) -> Search {
+  var search = Search(wishes, [])
+
+  // A locked wish's limit can't be set, so the locks come last.
+  for wish in Wish.all { search.set_limit(wish, limits.at(wish)) }
+  for wish in Wish.all.filter(it => locks.has(it)) { search.toggle_lock(wish) }
+  expect search.limits == limits
+  search
 }

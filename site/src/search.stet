@@ -2,9 +2,7 @@
 // change these through the methods here.
 import json { Json }
 import ./bargain { Bargain }
-import ./home { Home, matching }
 import ./limits { Limits }
-import ./offers { is_fair }
 import ./terms { Terms, Wish }
 
 // An accepted bargain, with the wishes before and after it.
@@ -233,18 +231,6 @@ pub fn Search.undo(edit self) {
 
   deal = @deals.pop() else return
   @wishes = deal.from
-}
-
-// Any bargain that `offers` lists can be accepted. It then yields exactly the number of homes that
-// it promised, which are those that it previewed and those that matched before.
-pub proof fn keeps_its_promise(search: Search, offer: Bargain, homes: [Home]) {
-  require is_fair(offer, homes, search.wishes, search.locks, search.limits)
-
-  spec wishes = accepted(search, offer).wishes
-  claim matching(homes, wishes).size == matching(homes, search.wishes).size + offer.added.size
-  claim every home in homes {
-    wishes.admits(home.terms) == (search.wishes.admits(home.terms) or offer.added.has(home))
-  }
 }
 
 pub spec fn accepted(search: Search, offer: Bargain) -> Search {

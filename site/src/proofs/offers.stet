@@ -1,98 +1,74 @@
 // Why the listed bargains are the smallest, and why none of them undercuts another.
 part of offers
 
-spec fn addable_terms(homes: [Home], wishes: Terms, locks: [Wish], limits: Limits) -> [Terms] {
-  addable(homes, wishes, locks, limits).map(home => home.terms)
+spec fn addable_terms(homes: [Home], search: Search) -> [Terms] {
+  addable(homes, search).map(home => home.terms)
 }
 
-// Every home that some bounds add is addable, if they respect the locks and limits.
-proof fn adds_only_addable(
-  bounds: Terms,
-  homes: [Home],
-  wishes: Terms,
-  locks: [Wish],
-  limits: Limits,
-) {
-  require bounds.admits(wishes) and spares(bounds, wishes, locks) and limits.allow(bounds)
+// Bounds that are allowed add only addable homes.
+proof fn adds_only_addable(bounds: Terms, homes: [Home], search: Search) {
+  require is_allowed(bounds, search)
   claim matching(homes, bounds).size
-    == matching(homes, wishes).size + admitted(addable_terms(homes, wishes, locks, limits), bounds)
+    == matching(homes, search.wishes).size + admitted(addable_terms(homes, search), bounds)
 
-  if homes.size > 0 {
-    adds_only_addable(bounds, homes[..homes.size - 1], wishes, locks, limits)
-  }
+  if homes.size > 0 { adds_only_addable(bounds, homes[..homes.size - 1], search) }
 }
 
-// If the bounds respect the locks and limits and add a home, a listed bargain adds as many and asks
-// no more.
-spec fn is_covered(
-  bounds: Terms,
-  listed: [Bargain],
-  homes: [Home],
-  wishes: Terms,
-  locks: [Wish],
-  limits: Limits,
-) -> Bool {
-  if bounds.admits(wishes)
-      and spares(bounds, wishes, locks)
-      and limits.allow(bounds)
-      and matching(homes, bounds).size > matching(homes, wishes).size {
+// If the bounds are allowed and add a home, a listed bargain adds as many and asks no more.
+spec fn is_covered(bounds: Terms, listed: [Bargain], homes: [Home], search: Search) -> Bool {
+  total = matching(homes, bounds).size
+  if is_allowed(bounds, search) and total > matching(homes, search.wishes).size {
     any offer in listed {
-      bounds.admits(offer.to) and matching(homes, offer.to).size == matching(homes, bounds).size
+      bounds.admits(offer.to) and matching(homes, offer.to).size == total
     }
   }
 }
 
 // Bounds that passed a limit could stop at it instead, with less strain and the same homes.
-proof fn gentlest_is_within_limits(
-  bounds: Terms,
-  wishes: Terms,
-  homes: [Terms],
-  locks: [Wish],
-  limits: Limits,
-  count: Int,
-) {
-  require limits.allow(wishes) and every home in homes { limits.allow(home) }
-  require is_gentlest(bounds, wishes, homes, locks, count)
-  claim limits.allow(bounds)
+proof fn gentlest_is_within_limits(bounds: Terms, homes: [Terms], search: Search, count: Int) {
+  require every home in homes { search.limits.allow(home) }
+  require is_gentlest(bounds, search.wishes, homes, search.locks, count)
+  claim search.limits.allow(bounds)
 
   stopped = Terms {
-    rent: limits.stop(:rent, bounds.rent),
-    rooms: limits.stop(:rooms, bounds.rooms),
-    area: limits.stop(:area, bounds.area),
-    commute: limits.stop(:commute, bounds.commute),
-    pets: limits.stop(:pets, bounds.pets),
-    move_in: limits.stop(:move_in, bounds.move_in),
+    rent: search.limits.stop(:rent, bounds.rent),
+    rooms: search.limits.stop(:rooms, bounds.rooms),
+    area: search.limits.stop(:area, bounds.area),
+    commute: search.limits.stop(:commute, bounds.commute),
+    pets: search.limits.stop(:pets, bounds.pets),
+    move_in: search.limits.stop(:move_in, bounds.move_in),
   }
 
-  prove is_way(stopped, wishes, homes, locks, count)
+  prove is_way(stopped, search.wishes, homes, search.locks, count)
+}
+
+// The bounds are the gentlest that admit `count` of the addable homes.
+spec fn adds_gentlest(bounds: Terms, homes: [Home], search: Search, count: Int) -> Bool {
+  is_gentlest(bounds, search.wishes, addable_terms(homes, search), search.locks, count)
 }
 
 proof fn gentlest_is_listed(
   proposed: [Terms],
   listed: [Bargain],
   homes: [Home],
-  wishes: Terms,
-  locks: [Wish],
-  limits: Limits,
+  search: Search,
   count: Int,
 ) {
-  spec candidates = addable_terms(homes, wishes, locks, limits)
-
-  require count >= 1 and limits.allow(wishes) and every offer in listed { offer.from == wishes }
-  require any bounds in proposed { is_gentlest(bounds, wishes, candidates, locks, count) }
-  require every bounds in proposed { is_covered(bounds, listed, homes, wishes, locks, limits) }
+  require count >= 1
+  require any bounds in proposed { adds_gentlest(bounds, homes, search, count) }
+  require every bounds in proposed { is_covered(bounds, listed, homes, search) }
 
   claim any offer in listed {
-    is_smallest(offer, homes, locks, limits, matching(homes, wishes).size + count)
+    is_smallest(offer, homes, search, matching(homes, search.wishes).size + count)
   }
 
-  if proposed.first_where(it => is_gentlest(it, wishes, candidates, locks, count)) is some(bounds) {
-    gentlest_is_within_limits(bounds, wishes, candidates, locks, limits, count)
-    adds_only_addable(bounds, homes, wishes, locks, limits)
+  if proposed.first_where(it => adds_gentlest(it, homes, search, count)) is some(bounds) {
+    gentlest_is_within_limits(bounds, addable_terms(homes, search), search, count)
+    adds_only_addable(bounds, homes, search)
     if listed.first_where(
       it => bounds.admits(it.to) and matching(homes, it.to).size == matching(homes, bounds).size
     ) is some(offer) {
-      gentlest_is_smallest(bounds, offer, homes, locks, limits, count)
+      gentlest_is_smallest(bounds, offer, homes, search, count)
     }
   }
 }
@@ -101,62 +77,40 @@ proof fn gentlest_is_smallest(
   bounds: Terms,
   offer: Bargain,
   homes: [Home],
-  locks: [Wish],
-  limits: Limits,
+  search: Search,
   count: Int,
 ) {
-  spec total = matching(homes, offer.from).size + count
+  spec total = matching(homes, search.wishes).size + count
 
-  require is_gentlest(
-    bounds,
-    offer.from,
-    addable_terms(homes, offer.from, locks, limits),
-    locks,
-    count,
-  )
+  require adds_gentlest(bounds, homes, search, count)
   require bounds.admits(offer.to) and matching(homes, offer.to).size >= total
 
-  claim is_smallest(offer, homes, locks, limits, total)
+  claim is_smallest(offer, homes, search, total)
 
   prove every rival: Terms {
-    if rival.admits(offer.from)
-        and spares(rival, offer.from, locks)
-        and limits.allow(rival)
-        and matching(homes, rival).size >= total {
-      is_way(rival, offer.from, addable_terms(homes, offer.from, locks, limits), locks, count)
+    if is_allowed(rival, search) and matching(homes, rival).size >= total {
+      is_way(rival, search.wishes, addable_terms(homes, search), search.locks, count)
     }
   } by {
-    adds_only_addable(rival, homes, offer.from, locks, limits)
+    adds_only_addable(rival, homes, search)
   }
 }
 
 // Every offer adds a home, so the gentlest of them is as small as any that's listed.
-proof fn first_is_smallest(
-  listed: [Bargain],
-  homes: [Home],
-  wishes: Terms,
-  locks: [Wish],
-  limits: Limits,
-) {
-  spec total = matching(homes, wishes).size + 1
+proof fn first_is_smallest(listed: [Bargain], homes: [Home], search: Search) {
+  spec total = matching(homes, search.wishes).size + 1
 
-  require any offer in listed { is_smallest(offer, homes, locks, limits, total) }
+  require any offer in listed { is_smallest(offer, homes, search, total) }
   require every offer in listed {
-    is_fair(offer, homes, wishes, locks, limits)
-      and strain(wishes, listed[0].to) <= strain(wishes, offer.to)
+    is_fair(offer, homes, search)
+      and strain(search.wishes, listed[0].to) <= strain(search.wishes, offer.to)
   }
 
-  claim is_smallest(listed[0], homes, locks, limits, total)
+  claim is_smallest(listed[0], homes, search, total)
 }
 
-proof fn none_is_undercut(
-  listed: [Bargain],
-  homes: [Home],
-  wishes: Terms,
-  locks: [Wish],
-  limits: Limits,
-) {
-  require every offer in listed { is_fair(offer, homes, wishes, locks, limits) }
+proof fn none_is_undercut(listed: [Bargain], homes: [Home], search: Search) {
+  require every offer in listed { is_fair(offer, homes, search) }
   claim every offer in listed {
     every other in listed { not undercuts(other, offer) }
   } by {
