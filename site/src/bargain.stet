@@ -1,6 +1,8 @@
 import ./home { Home, matching }
 import ./terms { Terms, Wish }
 
+part proofs/bargain
+
 // An offer to loosen the wishes `from` into the wishes `to`, which brings back the `added` homes.
 pub data Bargain { from: Terms, to: Terms, added: List<Home> }
 
@@ -61,14 +63,6 @@ pub proof fn asks_the_least(bargain: Bargain, other: Terms) {
   claim every wish: Wish {
     bargain.from.gap(bargain.to, wish) <= bargain.from.gap(other, wish)
   }
-}
-
-proof fn counts_add_up(homes: [Home], from: Terms, to: Terms) {
-  require to.admits(from)
-  claim matching(homes, to).size
-    == matching(homes, from).size + homes.filter(home => is_added(home, from, to)).size
-
-  if homes.size > 0 { counts_add_up(homes[..homes.size - 1], from, to) }
 }
 
 // The wishes that it loosens.

@@ -3,7 +3,7 @@ import ./bargain { Bargain }
 import ./home { Home, matching }
 import ./offers { is_fair }
 import ./search { Search, accepted }
-import ./terms { Terms, Wish }
+import ./terms { Terms, Wish, replaced }
 
 // A home is ruled out by the locked wishes that it falls short of, and the limits that it's past.
 pub type Prospect = matches | on_offer(Bargain) | ruled_out(locks: List<Wish>, limits: List<Wish>)
@@ -29,7 +29,8 @@ pub fn prospect_of(home: Home, homes: [Home], search: Search) -> Prospect {
   claim if result is :ruled_out(locks, limits) {
     locks.size + limits.size > 0 and every wish: Wish {
       locks.has(wish) == (search.locks.has(wish) and search.wishes.gap(home.terms, wish) > 0)
-        and limits.has(wish) == not search.limits.allow(moved(search.wishes, wish, home))
+        and limits.has(wish)
+          == not search.limits.allow(replaced(search.wishes, wish, home.terms.at(wish)))
     }
   }
 
@@ -39,13 +40,6 @@ pub fn prospect_of(home: Home, homes: [Home], search: Search) -> Prospect {
   passed = unmet.filter(wish => search.limits.rule_out(wish, home.terms.at(wish)))
   if not locked.is_empty() or not passed.is_empty() { return :ruled_out(locked, passed) }
   :on_offer(Bargain.within(search.wishes.loosened_for(home.terms), search.wishes, homes))
-}
-
-// The wishes, with just this one at the home's amount.
-spec fn moved(wishes: Terms, wish: Wish, home: Home) -> Terms {
-  var changed = wishes
-  changed.set(wish, home.terms.at(wish))
-  changed
 }
 
 // What a renter is left with once they've accepted a home's bargain.
@@ -65,7 +59,7 @@ pub proof fn brings_the_home(home: Home, homes: [Home], search: Search, offer: B
   claim accepted_and_undone(search, offer) == some(search)
 }
 
-fn accepted_and_undone(search: Search, offer: Bargain) -> Search? {
+spec fn accepted_and_undone(search: Search, offer: Bargain) -> Search? {
   var changed = search
   if not changed.accept(offer) { return none }
   changed.undo()

@@ -3,7 +3,9 @@
 import json { Json }
 import ./bargain { Bargain }
 import ./limits { Limits }
-import ./terms { Terms, Wish }
+import ./terms { Terms, Wish, replaced }
+
+part proofs/search
 
 // An accepted bargain, with the wishes before and after it.
 pub data Deal { from: Terms, to: Terms }
@@ -167,38 +169,6 @@ spec fn ending_at(deals: [Deal], wish: Wish, amount: i32) -> [Deal] {
   } else {
     ending_at(earlier, wish, amount) + [Deal { from: replaced(last.from, wish, amount), to }]
   }
-}
-
-spec fn replaced(terms: Terms, wish: Wish, amount: i32) -> Terms {
-  var changed = terms
-  changed.set(wish, amount)
-  changed
-}
-
-proof fn deals_left_lead_on(deals: [Deal], wishes: Terms, wish: Wish, amount: i32) {
-  require every deal in deals { wishes.admits(deal.from) }
-  require every later in 0..deals.size {
-    every earlier in 0..later { deals[later].from.admits(deals[earlier].from) }
-  }
-
-  spec left = deals_left(deals, wish, amount)
-  spec changed = replaced(wishes, wish, amount)
-  claim if lead_to(deals, wishes) { lead_to(left, changed) }
-  claim if lead_to(deals, wishes) { keeps_way_back(deals, wishes, left, changed) }
-
-  if deals.last() is some(last) {
-    deals_left_lead_on(deals[..deals.size - 1], last.from, wish, amount)
-    empty_deals_can_go(deals[..deals.size - 1], last.from)
-  }
-}
-
-proof fn empty_deals_can_go(deals: [Deal], wishes: Terms) {
-  spec left = deals.filter(deal => deal.from != deal.to)
-  claim if lead_to(deals, wishes) {
-    lead_to(left, wishes) and origin(left, wishes) == origin(deals, wishes)
-  }
-
-  if deals.last() is some(last) { empty_deals_can_go(deals[..deals.size - 1], last.from) }
 }
 
 // Returns false for a bargain that's out of date, because a wish has since been changed, locked or

@@ -54,6 +54,13 @@ pub fn Terms.set(edit self, wish: Wish, amount: i32) {
   }
 }
 
+// The terms, with just this wish at the amount.
+pub spec fn replaced(terms: Terms, wish: Wish, amount: i32) -> Terms {
+  var changed = terms
+  changed.set(wish, amount)
+  changed
+}
+
 // How much a renter gives up on one wish by going from these terms to the others. It's negative
 // if the others are better for them.
 pub fn Terms.gap(self, other: Terms, wish: Wish) -> Int {
