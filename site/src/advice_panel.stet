@@ -1,11 +1,11 @@
 import icons { Icon }
 import ./advice { Stretch, smallest_stretch, unlocking_gain }
 import ./changes
+import ./deciding_button { DecidingButton }
 import ./limits { Limits }
 import ./state
 import ./terms { Wish }
 import ./today
-import ./verdict { DecidingButton }
 import ./wording { amount_text, homes_text }
 
 // Says so when no bargain can reach the goal, and what each lock and limit costs. Unlocking and

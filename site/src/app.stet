@@ -2,6 +2,7 @@ import icons { Icon }
 import widgets/dialog
 import ./advice_panel { AdvicePanel }
 import ./bargain_list { BargainList }
+import ./bargain_parts
 import ./changes
 import ./city_map { CityMap }
 import ./deal_list { DealList }
@@ -55,7 +56,7 @@ claim before save.note_change(earlier, later) {
 claim never uses Search.toggle_lock except [wish_panel.LockButton, advice_panel.UnlockButton]
 claim never uses Search.set except [slider.WishSlider, wish_panel.Amount, drag.as_if_let_go]
 claim never uses Search.set_limit except [limit_control.LimitControl, advice_panel.StretchButton]
-claim never uses Search.accept except [bargain_list.AcceptButton]
+claim never uses Search.accept except [bargain_parts.AcceptButton]
 claim never uses Search.undo except [DealList]
 claim never uses Renter.set_workplace except [wish_panel.WorkplaceChoice]
 claim never uses changes.start_as except [example_picker.start_over]

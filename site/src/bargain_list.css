@@ -14,23 +14,9 @@ header { display: flex; flex-wrap: wrap; align-items: baseline; gap: 0 0.75rem }
 }
 .shown { border-color: var(--offer); box-shadow: 0 3px 14px color-mix(in srgb, var(--offer) 16%, transparent) }
 
-.gain {
-  display: grid;
-  place-content: center;
-  width: 3.7rem;
-  height: 3.7rem;
-  border-radius: 10px;
-  background: var(--offer-soft);
-  color: var(--offer);
-  font-size: 0.72rem;
-  line-height: 1.1;
-  text-align: center;
-}
-.gain strong { font-size: 1.45rem }
-.enough .gain { background: var(--offer); color: var(--card) }
+.enough :global(.gain) { background: var(--offer); color: var(--card) }
 
 h3 { font-size: 1.15rem; line-height: 1.25 }
-.unit { white-space: nowrap }
 
 .changes { display: flex; flex-wrap: wrap; gap: 0 0.9rem; margin-top: 0.25rem; color: var(--muted-foreground); font-size: 0.8rem }
 .changes li { display: flex; align-items: center; gap: 0.3rem }
@@ -43,9 +29,6 @@ h3 { font-size: 1.15rem; line-height: 1.25 }
 .faces :global(.facade) { display: block; width: 100%; height: 100% }
 
 .added { grid-column: 1 / -1 }
-
-.accept { background: none; color: var(--offer); border: 1px solid currentColor; font-weight: 600 }
-.accept:hover { background: var(--offer); border-color: var(--offer); color: var(--card) }
 
 @container (width < 33rem) {
   .bargain { grid-template-columns: auto minmax(0, 1fr) }

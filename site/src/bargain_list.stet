@@ -1,13 +1,13 @@
 import icons { Icon }
 import ./bargain { Bargain }
-import ./changes
+import ./bargain_parts { AcceptButton, BargainBox, BargainTitle, GainTile }
 import ./facade { Facade }
-import ./home_card { HomeCards, WishIcon }
+import ./home_card { HomeCards }
 import ./preview
 import ./state
 import ./today
-import ./verdict { DecidingButton }
-import ./wording { amount_text, area_unit, bargain_text }
+import ./wish_icon { WishIcon }
+import ./wording { amount_text, bargain_text }
 
 const most_faces = 3
 
@@ -24,7 +24,7 @@ pub view BargainList() {
         </span>
       </header>
       <ol>
-        for offer in state.bargains key offer.to { <BargainRow offer={offer}/> }
+        for offer in state.bargains key offer.to { <li><BargainRow offer={offer}/></li> }
       </ol>
     </section>
   }
@@ -36,14 +36,11 @@ view BargainRow(offer: Bargain) {
   live sentence = bargain_text(offer.from, offer.to)
   live is_open = preview.opened is some(opened) and opened == offer
 
-  <li
+  <BargainBox
+    offer={offer}
     class="bargain"
     class.enough={reaches_goal(offer)}
     class.shown={preview.bargain?.to == offer.to}
-    on.pointerenter={preview.point_at(offer)}
-    on.pointerleave={preview.point_at(none)}
-    on.focusin={preview.point_at(offer)}
-    on.focusout={preview.point_at(none)}
   >
     <GainTile offer={offer}/>
     <div class="ask">
@@ -68,35 +65,7 @@ view BargainRow(offer: Bargain) {
       <AcceptButton offer={offer} aria-label="Accept: {@sentence}">"Accept"</AcceptButton>
     </div>
     if @is_open { <div class="added"><HomeCards homes={offer.added}/></div> }
-  </li>
-}
-
-// A bargain's sentence, which never breaks between "sq" and "ft".
-pub view BargainTitle(sentence: Str) {
-  (before, after) = sentence.cut_text(area_unit)
-
-  {before}
-  if after is some(rest) { <span class="unit">{area_unit}</span>{rest} }
-}
-
-pub view GainTile(offer: Bargain) {
-  <p class="gain">
-    <strong>"+{offer.added.size}"</strong>
-    if offer.added.size == 1 { " home" } else { " homes" }
-  </p>
-}
-
-pub view AcceptButton(offer: Bargain, children: view(), ...button) {
-  <DecidingButton
-    ...
-    class="accept"
-    on.decide={
-      preview.point_at(none)
-      changes.accept(offer)
-    }
-  >
-    children()
-  </DecidingButton>
+  </BargainBox>
 }
 
 view Changes(offer: Bargain) {

@@ -14,7 +14,7 @@ test "each bargain says what it asks and how many homes it adds" {
     "Commute 19 minutes longer",
   ]
   expect tab.texts(css(".gain"))[2..4] == ["+1 home", "+6 homes"]
-  expect tab.texts(css(".bargain:nth-child(2) .changes li"))
+  expect tab.texts(css("li:nth-child(2) > .bargain .changes li"))
     == ["$1,500 → $1,530", "25 min → 30 min"]
 }
 

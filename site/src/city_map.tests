@@ -128,7 +128,7 @@ test "a press on or near any pin picks the home that's drawn there, at any zoom"
   if is_crowded {
     for (wish, amount) in [("Bedrooms", "0"), ("Floor area", "300")] { tab.type(wish, amount) }
   } else {
-    tab.click(css(".bargain:last-child .peek"))
+    tab.click(css("li:last-child > .bargain .peek"))
   }
 
   tab.resize(width, 900)
@@ -229,11 +229,11 @@ test "Tab reaches every bargain and card, and lights up the map as the pointer d
   set_time_limit(2m)
   tab = open_window(1440, 2400)  // Scrolling would move things under the pointer.
   tab.type("Rent", "2000")
-  tab.click(css(".bargain:last-child .peek"))
+  tab.click(css("li:last-child > .bargain .peek"))
   tab.click(css("h1"))
 
   var seen = List<(Text, List<Text>)>()
-  for kind in [".bargain", ".added .home", "#matches .home"] {
+  for kind in ["#bargains > ol > li", ".added .home", "#matches .home"] {
     expect tab.count(css(kind)) >= 2
     for number in 1..=tab.count(css(kind)) {
       item = "{kind}:nth-child({number})"

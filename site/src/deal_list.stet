@@ -1,7 +1,7 @@
 import icons { Icon }
 import ./changes
+import ./deciding_button { DecidingButton }
 import ./state
-import ./verdict { DecidingButton }
 import ./wording { bargain_text }
 
 // The bargains that have been accepted, oldest first. Only the latest can be undone.

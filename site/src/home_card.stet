@@ -1,10 +1,10 @@
-import icons { Icon }
 import ./facade { Facade }
 import ./home { Home }
 import ./preview
 import ./state
 import ./terms { Wish }
 import ./today
+import ./wish_icon { WishIcon }
 import ./wording { amount_text }
 
 pub view HomeCards(homes: [Home]) {
@@ -40,17 +40,4 @@ view HomeCard(home: Home) {
       }
     </ul>
   </li>
-}
-
-pub view WishIcon(wish: Wish) {
-  name = match wish {
-    :rent => icons.wallet
-    :rooms => icons.bed_double
-    :area => icons.ruler
-    :commute => icons.tram_front
-    :pets => icons.paw_print
-    :move_in => icons.calendar
-  }
-
-  <Icon name={name}/>
 }

@@ -1,8 +1,7 @@
 import ./bargain { Bargain }
-import ./bargain_list { AcceptButton, BargainTitle, GainTile }
+import ./bargain_parts { AcceptButton, BargainBox, BargainTitle, GainTile }
 import ./home { Home }
 import ./home_card { HomeCards }
-import ./preview
 import ./prospect { Prospect }
 import ./wording { bargain_text, ruled_out_text }
 
@@ -21,17 +20,11 @@ pub view PickedHome(home: Home, prospect: Prospect) {
 }
 
 view HomeBargain(offer: Bargain) {
-  <div
-    class="prospect offer"
-    on.pointerenter={preview.point_at(offer)}
-    on.pointerleave={preview.point_at(none)}
-    on.focusin={preview.point_at(offer)}
-    on.focusout={preview.point_at(none)}
-  >
+  <BargainBox offer={offer} class="prospect offer">
     <GainTile offer={offer}/>
     <h4 id="picked-bargain"><BargainTitle sentence={bargain_text(offer.from, offer.to)}/></h4>
     <AcceptButton offer={offer} aria-describedby="picked-bargain">
       "Bargain for this home"
     </AcceptButton>
-  </div>
+  </BargainBox>
 }

@@ -15,13 +15,13 @@ pub live prospect = @picked.map(home => prospect_of(home, state.homes, state.sea
 var pointed: Bargain? = none
 var pointed_id: Int? = none
 
-// The bargain to show on the map and the sliders. It's never one that's no longer on offer.
-pub live bargain = if @prospect is some(:on_offer(offer)) and offer == @pointed {
-  @pointed
-} else {
-  state.bargains.first_where(offer => offer == @pointed)
-    else state.bargains.first_where(offer => offer == @opened)
-}
+// The listed bargains, and the picked home's.
+live all_bargains = state.bargains + if @prospect is some(:on_offer(offer)) { [offer] } else { [] }
+
+// The bargain to show on the map and the sliders. It's never one that's no longer on offer, and an
+// opened one has to be in the list, where it can be closed.
+pub live bargain = @all_bargains.first_where(offer => offer == @pointed)
+  else state.bargains.first_where(offer => offer == @opened)
 
 // The home to mark on the map. A card that goes while it has the focus doesn't say so.
 pub live home_id = @homes_with_cards.first_where(home => home.id == @pointed_id)?.id

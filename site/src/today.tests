@@ -26,9 +26,9 @@ test "today is the renter's own day" {
 
 // Returns how many homes should then match.
 fn accept_last(tab: BrowserTab) -> Int {
-  gain = tab.texts(css(".bargain:last-child .gain strong"))[0].to_int() else panic("no gain")
+  gain = tab.texts(css("li:last-child > .bargain .gain strong"))[0].to_int() else panic("no gain")
   promised = matches(tab).size + gain
-  tab.click(css(".bargain:last-child .accept"))
+  tab.click(css("li:last-child > .bargain .accept"))
   promised
 }
 

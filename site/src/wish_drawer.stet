@@ -1,9 +1,9 @@
 import icons { Icon }
 import widgets/dialog
-import ./home_card { WishIcon }
 import ./state
 import ./terms { Wish }
 import ./today
+import ./wish_icon { WishIcon }
 import ./wish_panel { WishPanel }
 import ./wording { amount_text, homes_text }
 
