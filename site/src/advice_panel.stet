@@ -56,7 +56,7 @@ view Gain(count: Int) {
 
 view UnlockButton(wish: Wish) {
   <DecidingButton class="small" on.decide={changes.toggle_lock(wish)}>
-    <Icon name={icons.lock_open}/>"Unlock {wish.label.lower_ascii()}"
+    <Icon name={icons.lock_open}/>"Unlock {wish.noun()}"
   </DecidingButton>
 }
 
@@ -67,7 +67,7 @@ view StretchRow(wish: Wish) {
       <StretchButton stretch={stretch} key={stretch.to}/>
       <Gain count={stretch.gain}/>
     } else {
-      <span class="muted">"Stretching {wish.label.lower_ascii()} " <Gain count={0}/></span>
+      <span class="muted">"Stretching {wish.noun()} " <Gain count={0}/></span>
     }
   </li>
 }
@@ -76,6 +76,6 @@ view StretchButton(stretch: Stretch) {
   amount = amount_text(stretch.wish, stretch.to, today.day)
 
   <DecidingButton class="small" on.decide={changes.stretch(stretch)}>
-    <Icon name={icons.move_horizontal}/>"Stretch {stretch.wish.label.lower_ascii()} to {amount}"
+    <Icon name={icons.move_horizontal}/>"Stretch {stretch.wish.noun()} to {amount}"
   </DecidingButton>
 }

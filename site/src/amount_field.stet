@@ -15,28 +15,33 @@ table typed_unit(wish: Wish) -> Str? {
 
 pub view AmountField(wish: Wish, name: Str, amount: Int, is_locked: Bool, on.set: Int) {
   if typed_unit(wish) is some(unit) {
-    <span class="amount">
-      label = "{name} in {unit}"
-      if wish == :rent {
-        <input
-          inputmode="numeric"
-          aria-label={label}
-          disabled={is_locked}
-          value={Dollars { amount }}
-          on.change={on.set(value.amount)}
-        />
-      } else {
-        <input
-          inputmode="numeric"
-          aria-label={label}
-          disabled={is_locked}
-          value={amount}
-          on.change={on.set(value)}
-        />
-      }
-      <small>{unit}</small>
-    </span>
+    // An input reads what's typed by its value's type, so one type can't serve both. Dollars allows
+    // a dollar sign, and an Int goes by the browser's language, where a comma may be a decimal mark.
+    if wish == :rent {
+      <NumberInput
+        name={name}
+        unit={unit}
+        disabled={is_locked}
+        value={Dollars { amount }}
+        on.change={on.set(value.amount)}
+      />
+    } else {
+      <NumberInput
+        name={name}
+        unit={unit}
+        disabled={is_locked}
+        value={amount}
+        on.change={on.set(value)}
+      />
+    }
   } else {
     <span class="amount">{amount_text(wish, amount, today.day)}</span>
   }
+}
+
+view NumberInput(name: Str, unit: Str, ...input) {
+  <span class="amount">
+    <input ... inputmode="numeric" aria-label="{name} in {unit}"/>
+    <small>{unit}</small>
+  </span>
 }

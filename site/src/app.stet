@@ -52,9 +52,10 @@ claim before save.note_change(earlier, later) {
   later.workplace == earlier.workplace or Renter.set_workplace called
 }
 
-// Each of those changes is only made by the controls that are meant for it.
+// Each of those changes is only made by the controls that are meant for it. drag.as_if_let_go only
+// shows where a drag would lead, and a claim on save.change keeps it out of every change.
 claim never uses Search.toggle_lock except [wish_panel.LockButton, advice_panel.UnlockButton]
-claim never uses Search.set except [slider.WishSlider, wish_panel.Amount, drag.as_if_let_go]
+claim never uses Search.set except [slider.WishSlider, wish_panel.WishField, drag.as_if_let_go]
 claim never uses Search.set_limit except [limit_control.LimitControl, advice_panel.StretchButton]
 claim never uses Search.accept except [bargain_parts.AcceptButton]
 claim never uses Search.undo except [DealList]

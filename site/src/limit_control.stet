@@ -47,7 +47,7 @@ view LimitButton(wish: Wish, has_limit: Bool, is_locked: Bool) {
 
   <button
     class="ghost"
-    aria-label="{verb} limit on {wish.label.lower_ascii()}"
+    aria-label="{verb} limit on {wish.noun()}"
     disabled={is_locked}
     on.click={changes.toggle_limit(wish)}
   >

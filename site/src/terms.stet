@@ -12,6 +12,9 @@ pub table Wish | label: Str {
 
 pub Wish is Json
 
+// Its name in the middle of a sentence, as in "Lock floor area".
+pub fn Wish.noun(self) -> Text { @label.lower_ascii() }
+
 // Whether a renter gives up more with this amount than with the other.
 pub fn Wish.is_looser(self, amount: Int, other: Int) -> Bool {
   if self is :rent | :commute | :move_in { amount > other } else { amount < other }

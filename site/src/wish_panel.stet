@@ -39,7 +39,7 @@ view WishControl(wish: Wish) {
           <small>{bound_words(wish)}</small>
         }
       </span>
-      <Amount wish={wish} amount={@amount} is_locked={@is_locked}/>
+      <WishField wish={wish} amount={@amount} is_locked={@is_locked}/>
       <LockButton wish={wish} is_locked={@is_locked}/>
     </div>
     <Histogram wish={wish} scale={@scale}/>
@@ -57,7 +57,7 @@ view WishControl(wish: Wish) {
 view LockButton(wish: Wish, is_locked: Bool) {
   <button
     class="lock icon ghost"
-    aria-label="Lock {wish.label.lower_ascii()}"
+    aria-label="Lock {wish.noun()}"
     aria-pressed={is_locked}
     on.click={changes.toggle_lock(wish)}
   >
@@ -71,7 +71,9 @@ table bound_words(wish: Wish) -> Str {
   :move_in                 => "at the latest"
 }
 
-view Amount(wish: Wish, amount: Int, is_locked: Bool) {
+// This is a view of its own so that app.stet can name it as one of the few that may set a wish.
+// Naming WishControl there would let every control inside it do that.
+view WishField(wish: Wish, amount: Int, is_locked: Bool) {
   <AmountField
     wish={wish}
     name={wish.label}

@@ -72,8 +72,8 @@ fn delay_text(days: Int) -> Text {
 
 // Why a home has no bargain, given the locks and the limits that are in its way.
 pub fn ruled_out_text(locks: [Wish], limits: [Wish]) -> Text {
-  causes = locks.map(wish => "your lock on {wish.label.lower_ascii()}")
-    + limits.map(wish => "your limit on {wish.label.lower_ascii()}")
+  causes = locks.map(wish => "your lock on {wish.noun()}")
+    + limits.map(wish => "your limit on {wish.noun()}")
   "There’s no bargain for this home, because of {listed(causes)}."
 }
 
