@@ -16,7 +16,7 @@ table typed_unit(wish: Wish) -> Str? {
 pub view AmountField(wish: Wish, name: Str, amount: Int, is_locked: Bool, on.set: Int) {
   if typed_unit(wish) is some(unit) {
     // An input reads what's typed by its value's type, so one type can't serve both. Dollars allows
-    // a dollar sign, and an Int goes by the browser's language, where a comma may be a decimal mark.
+    // a dollar sign, and an Int reads a comma as the browser's language does.
     if wish == :rent {
       <NumberInput
         name={name}
